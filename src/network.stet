@@ -1,0 +1,55 @@
+// The stations, what they record, and how long waves take to reach them.
+import vectors { Vec3 }
+
+// Kilometers east (x), north (y) and below sea level (z).
+pub type Point = Vec3<F64>
+
+pub table Wave | letter: Str {
+  fast         | "P"
+  slow         | "S"
+}
+
+// A time when a station wasn't recording, including both ends. A missing end is open.
+pub data Outage { from: Moment?, to: Moment? }
+
+pub data Station { name: Text, position: Point, outages: List<Outage> = [] }
+
+// In kilometers per second.
+pub type Speed = F64 where 0.01 <= it <= 20.0, "has to be from 0.01 to 20 km/s"
+
+// The ground is taken to be uniform, so each wave travels in a straight line at one speed.
+pub data Network { stations: List<Station>, fast_speed: Speed, slow_speed: Speed }
+
+// `station` is a position in the network's list.
+pub data Arrival { time: Moment, station: Size, wave: Wave }
+
+// Where and when a quake began.
+pub data Origin { position: Point, time: Moment }
+
+pub fn distance(a: Point, b: Point) -> F64 { (a - b).length() }
+
+pub fn seconds(count: F64) -> Duration {
+  Duration.from_float_seconds(count) else panic("positions and speeds are finite")
+}
+
+// Returns the seconds that a wave takes to go one kilometer.
+pub fn Network.slowness(self, wave: Wave) -> F64 {
+  match wave {
+    :fast => 1.0 / @fast_speed
+    :slow => 1.0 / @slow_speed
+  }
+}
+
+pub fn Network.distance_to(self, station: Size, from: Point) -> F64 {
+  distance(from, @stations[station].position)
+}
+
+// Returns when a quake's wave should reach a station.
+pub fn Network.due(self, origin: Origin, station: Size, wave: Wave) -> Moment {
+  origin.time + seconds(@distance_to(station, origin.position) * @slowness(wave))
+}
+
+// Returns how late an arrival is for a quake, which is negative if it's early.
+pub fn Network.residual(self, origin: Origin, arrival: Arrival) -> Duration {
+  arrival.time - @due(origin, arrival.station, arrival.wave)
+}
