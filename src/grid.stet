@@ -1,0 +1,88 @@
+// The box of ground that's searched, and the coarse grid of trial origins that fills it.
+import ./network { Point, Station, distance }
+
+pub type Spacing = F64 where 0.01 <= it <= 1000.0, "has to be from 0.01 to 1000 km"
+pub type Extent = F64 where 0.0 <= it <= 1000.0, "has to be from 0 to 1000 km"
+
+// A node's number along each axis: east, north and down.
+pub type Node = [Int; 3]
+
+// The nodes from `first` to `last` on each axis, including both.
+pub data Block { first: Node, last: Node }
+
+pub type Grid { low: Point, high: Point, step: Point, pub readonly whole: Block }
+
+// Returns a grid that reaches `margin` past the stations on each side, and from the highest station
+// down to `max_depth`, or none if that depth isn't below the highest station. Its nodes are at most
+// `spacing` apart.
+pub fn Grid.around(
+  stations: [Station],
+  margin: Extent,
+  max_depth: Extent,
+  spacing: Spacing,
+) -> Grid? {
+  require stations.size > 0
+
+  var least = stations[0].position, most = stations[0].position
+  for station in stations {
+    least = least.min(station.position)
+    most = most.max(station.position)
+  }
+
+  if max_depth <= least.z { return none }
+  low = Point { x: least.x - margin, y: least.y - margin, z: least.z }
+  high = Point { x: most.x + margin, y: most.y + margin, z: max_depth }
+  size = high - low
+  last = [step_count(size.x, spacing), step_count(size.y, spacing), step_count(size.z, spacing)]
+  Grid { low, high, step: size.over(as_point(last)), whole: Block { first: [0, 0, 0], last } }
+}
+
+fn step_count(length: F64, spacing: Spacing) -> Int {
+  steps = (length / spacing).ceil().to_int() else panic("the box is finite")
+  max(steps, 1)
+}
+
+fn as_point(node: Node) -> Point { Point { x: F64(node[0]), y: F64(node[1]), z: F64(node[2]) } }
+
+// Returns the farthest that a place in the box can be from its nearest node.
+pub fn Grid.cell_radius(self) -> F64 { @step.length() / 2.0 }
+
+pub fn Grid.center(self, block: Block) -> Point {
+  @low + (as_point(block.first) + as_point(block.last)).times(@step).scale(0.5)
+}
+
+// Returns how far a block's corners are from its center, which is 0 for a single node.
+pub fn Grid.radius(self, block: Block) -> F64 {
+  (as_point(block.last) - as_point(block.first)).times(@step).length() / 2.0
+}
+
+pub fn Grid.nearest_inside(self, point: Point) -> Point { point.max(@low).min(@high) }
+
+// A quake that's located on a face of the box may really be outside it.
+pub fn Grid.is_at_edge(self, point: Point) -> Bool {
+  point.x <= @low.x
+    or point.y <= @low.y
+    or point.z <= @low.z
+    or point.x >= @high.x
+    or point.y >= @high.y
+    or point.z >= @high.z
+}
+
+// Returns the distance from a point to the farthest corner of the box.
+pub fn Grid.farthest_from(self, point: Point) -> F64 {
+  (point - @low).abs().max((point - @high).abs()).length()
+}
+
+// Cuts a block across its longest axis, or returns none if it's a single node.
+pub fn Block.halves(self) -> (Block, Block)? {
+  var axis = 0
+  for other in 1..3 {
+    if @last[other] - @first[other] > @last[axis] - @first[axis] { axis = other }
+  }
+
+  if @first[axis] == @last[axis] { return none }
+  var lower = self, upper = self
+  lower.last[axis] = (@first[axis] + @last[axis]) / 2
+  upper.first[axis] = lower.last[axis] + 1
+  (lower, upper)
+}

@@ -1,0 +1,43 @@
+fn sample_grid(max_depth: Extent) -> Grid? {
+  stations = [
+    Station { name: "A", position: Point { x: 0.0, y: 5.0, z: 1.0 } },
+    Station { name: "B", position: Point { x: 3.0, y: 1.0, z: 2.0 } },
+  ]
+  Grid.around(stations, 1.0, max_depth, 2.0)
+}
+
+fn nodes_in(block: Block) -> List<Node> {
+  (lower, upper) = block.halves() else return [block.first]
+  nodes_in(lower) + nodes_in(upper)
+}
+
+test "the grid covers the stations and the margin, in steps of at most the spacing" {
+  grid = sample_grid(5.0) else panic("that's below the stations")
+  expect grid.whole.last == [3, 3, 2]
+  expect grid.center(Block { first: [0, 0, 0], last: [0, 0, 0] })
+    == Point { x: -1.0, y: 0.0, z: 1.0 }
+  expect grid.center(Block { first: [3, 3, 2], last: [3, 3, 2] })
+    == Point { x: 4.0, y: 6.0, z: 5.0 }
+  expect grid.farthest_from(Point { x: 2.0, y: 6.0, z: 7.0 }) == 9.0
+}
+
+test "a point outside the box is moved to its edge" {
+  grid = sample_grid(5.0) else panic("that's below the stations")
+  inside = Point { x: 1.0, y: 1.0, z: 3.0 }
+  expect grid.nearest_inside(inside) == inside and not grid.is_at_edge(inside)
+
+  moved = grid.nearest_inside(Point { x: 1.0, y: 1.0, z: 30.0 })
+  expect moved == Point { x: 1.0, y: 1.0, z: 5.0 } and grid.is_at_edge(moved)
+}
+
+expect sample_grid(1.0) is none
+
+test "halving a block again and again reaches each of its nodes once" {
+  last = [each(0..4), each(0..4), each(0..4)]
+  nodes = nodes_in(Block { first: [0, 0, 0], last })
+  expect nodes.size == (last[0] + 1) * (last[1] + 1) * (last[2] + 1)
+  expect Set.of(nodes).size == nodes.size
+  expect every node in nodes {
+    every axis in 0..3 { 0 <= node[axis] <= last[axis] }
+  }
+}
