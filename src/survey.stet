@@ -1,0 +1,79 @@
+// What the search is given besides the arrivals, and the view that it takes of those.
+import ./grid { Grid }
+import ./ledger { ArrivalId, Ledger }
+import ./network { Network, Point, Wave, seconds }
+
+pub type Tolerance = Duration where 1ms <= it <= 60s, "has to be from 1ms to 60s"
+
+pub data Survey {
+  network: Network,
+  grid: Grid,
+  tolerance: Tolerance,  // How early or late an arrival may be for its quake.
+  min_arrivals: Int,
+}
+
+// Returns the seconds by which an arrival may miss a trial origin on the grid. That's more than the
+// tolerance, because a quake lies between the nodes, which shifts both this wave and the seed's.
+pub fn Survey.coarse_window(self, seed_wave: Wave, wave: Wave) -> F64 {
+  slowness = @network.slowness(seed_wave) + @network.slowness(wave)
+  @tolerance.float_seconds() + @grid.cell_radius() * slowness
+}
+
+// No two arrivals that are farther apart than this can be from one quake.
+pub fn Survey.reach(self) -> Duration {
+  farthest = @network.stations.map(station => @grid.farthest_from(station.position)).max()
+    else panic("a network has stations")
+  seconds(farthest * @network.slowness(:slow) + 2.0 * @coarse_window(:slow, :slow))
+}
+
+// An arrival, with its time in seconds after the seed's.
+pub data Onset { id: ArrivalId, offset: F64 }
+
+// The free arrivals of one wave at one station, in order of time.
+pub data Channel { wave: Wave, position: Point, slowness: F64, onsets: List<Onset> }
+  where onsets.size > 0
+
+pub fn Channel.nearest(self, offset: F64) -> Onset {
+  after = @onsets.partition_point(onset => onset.offset < offset)
+  if after == 0 { return @onsets[0] }
+  earlier = @onsets[after - 1]
+  later = @onsets.get(after) else return earlier
+  if offset - earlier.offset <= later.offset - offset { earlier } else { later }
+}
+
+// The seed is the arrival that a search starts from, and its neighbors are the free arrivals that
+// could be from the same quake. They include the seed itself.
+pub data Neighbors {
+  seed_time: Moment,
+  seed_wave: Wave,
+  seed_position: Point,
+  channels: List<Channel>,
+}
+
+// The ledger's arrivals have to be in order of time.
+pub fn Survey.neighbors(self, ledger: Ledger, seed_id: ArrivalId) -> Neighbors {
+  seed = ledger.arrivals[seed_id]
+  reach = @reach()
+  first = ledger.arrivals.partition_point(arrival => arrival.time < seed.time - reach)
+  end = ledger.arrivals.partition_point(arrival => arrival.time <= seed.time + reach)
+
+  var by_channel = Map<(Size, Wave), List<Onset>>()
+  for id in first..end {
+    if not ledger.is_free(id) { continue }
+    arrival = ledger.arrivals[id]
+    onset = Onset { id, offset: (arrival.time - seed.time).float_seconds() }
+    by_channel.get_or_insert((arrival.station, arrival.wave), []).push(onset)
+  }
+
+  Neighbors {
+    seed_time: seed.time,
+    seed_wave: seed.wave,
+    seed_position: @network.stations[seed.station].position,
+    channels: by_channel.map(((station, wave), onsets) => Channel {
+      wave,
+      position: @network.stations[station].position,
+      slowness: @network.slowness(wave),
+      onsets,
+    }),
+  }
+}
