@@ -1,5 +1,5 @@
 // The box of ground that's searched, and the coarse grid of trial origins that fills it.
-import ./network { Point, Station, distance }
+import ./network { Point, Station }
 
 pub type Spacing = F64 where 0.01 <= it <= 1000.0, "has to be from 0.01 to 1000 km"
 pub type Extent = F64 where 0.0 <= it <= 1000.0, "has to be from 0 to 1000 km"
@@ -10,10 +10,16 @@ pub type Node = [Int; 3]
 // The nodes from `first` to `last` on each axis, including both.
 pub data Block { first: Node, last: Node }
 
-pub type Grid { low: Point, high: Point, step: Point, pub readonly whole: Block }
+pub type Grid {
+  low: Point,
+  high: Point,
+  step: Point,
+  pub readonly whole: Block,
+  landmarks: List<Point>,  // The stations' positions, which are all that's known of the terrain.
+}
 
 // Returns a grid that reaches `margin` past the stations on each side, and from the highest station
-// down to `max_depth`, or none if that depth isn't below the highest station. Its nodes are at most
+// down to `max_depth`, or none if that depth isn't below every station. Its nodes are at most
 // `spacing` apart.
 pub fn Grid.around(
   stations: [Station],
@@ -29,12 +35,18 @@ pub fn Grid.around(
     most = most.max(station.position)
   }
 
-  if max_depth <= least.z { return none }
+  if max_depth <= most.z { return none }
   low = Point { x: least.x - margin, y: least.y - margin, z: least.z }
   high = Point { x: most.x + margin, y: most.y + margin, z: max_depth }
   size = high - low
   last = [step_count(size.x, spacing), step_count(size.y, spacing), step_count(size.z, spacing)]
-  Grid { low, high, step: size.over(as_point(last)), whole: Block { first: [0, 0, 0], last } }
+  Grid {
+    low,
+    high,
+    step: size.over(as_point(last)),
+    whole: Block { first: [0, 0, 0], last },
+    landmarks: stations.map(station => station.position),
+  }
 }
 
 fn step_count(length: F64, spacing: Spacing) -> Int {
@@ -56,16 +68,34 @@ pub fn Grid.radius(self, block: Block) -> F64 {
   (as_point(block.last) - as_point(block.first)).times(@step).length() / 2.0
 }
 
-pub fn Grid.nearest_inside(self, point: Point) -> Point { point.max(@low).min(@high) }
+// The ground is taken to be as high as the station that's nearest on the map. Without it, a shallow
+// quake's mirror image in the air would fit the arrivals about as well as the quake does.
+fn Grid.ground_at(self, point: Point) -> F64 {
+  nearest = @landmarks.min_by(landmark => (landmark - point).xy().length_squared())
+    else panic("a grid has stations")
+  nearest.z
+}
 
-// A quake that's located on a face of the box may really be outside it.
+pub fn Grid.is_underground(self, point: Point) -> Bool { point.z >= @ground_at(point) }
+
+// Returns a depth that's clear of all the terrain.
+pub fn Grid.below_stations(self) -> F64 {
+  lowest = @landmarks.map(landmark => landmark.z).max() else panic("a grid has stations")
+  min(lowest + @step.z, @high.z)
+}
+
+// Returns the point if it's underground and in the box, or else moves it to the edge.
+pub fn Grid.confine(self, point: Point) -> Point {
+  boxed = point.max(@low).min(@high)
+  Point { ..boxed, z: max(boxed.z, @ground_at(boxed)) }
+}
+
+// A quake that's located at the edge may really be beyond it.
 pub fn Grid.is_at_edge(self, point: Point) -> Bool {
-  point.x <= @low.x
-    or point.y <= @low.y
-    or point.z <= @low.z
-    or point.x >= @high.x
-    or point.y >= @high.y
-    or point.z >= @high.z
+  is_inside = @low.x < point.x < @high.x
+    and @low.y < point.y < @high.y
+    and @ground_at(point) < point.z < @high.z
+  not is_inside
 }
 
 // Returns the distance from a point to the farthest corner of the box.

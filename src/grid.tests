@@ -24,13 +24,22 @@ test "the grid covers the stations and the margin, in steps of at most the spaci
 test "a point outside the box is moved to its edge" {
   grid = sample_grid(5.0) else panic("that's below the stations")
   inside = Point { x: 1.0, y: 1.0, z: 3.0 }
-  expect grid.nearest_inside(inside) == inside and not grid.is_at_edge(inside)
+  expect grid.confine(inside) == inside and not grid.is_at_edge(inside)
 
-  moved = grid.nearest_inside(Point { x: 1.0, y: 1.0, z: 30.0 })
+  moved = grid.confine(Point { x: 1.0, y: 1.0, z: 30.0 })
   expect moved == Point { x: 1.0, y: 1.0, z: 5.0 } and grid.is_at_edge(moved)
 }
 
-expect sample_grid(1.0) is none
+test "the ground is as high as the nearest station" {
+  grid = sample_grid(5.0) else panic("that's below the stations")
+  expect grid.is_underground(Point { x: 0.0, y: 4.0, z: 1.5 })
+
+  in_the_air = Point { x: 3.0, y: 2.0, z: 1.5 }
+  expect not grid.is_underground(in_the_air)
+  expect grid.confine(in_the_air).z == 2.0 and grid.is_at_edge(grid.confine(in_the_air))
+}
+
+expect sample_grid(2.0) is none
 
 test "halving a block again and again reaches each of its nodes once" {
   last = [each(0..4), each(0..4), each(0..4)]

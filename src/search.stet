@@ -1,4 +1,4 @@
-// Finds the node of the grid that best explains a seed and its neighbors.
+// Finds the underground node of the grid that best explains a seed and its neighbors.
 //
 // At each node, the seed fixes the origin time, and that says when every other wave is due. The
 // search skips any block of nodes that can't beat the best so far, so it gives as good an answer as
@@ -39,7 +39,8 @@ fn score_bound(survey: Survey, neighbors: Neighbors, block: Block) -> F64 {
 fn improve(survey: Survey, neighbors: Neighbors, block: Block, bound: F64, edit best: Trial?) {
   if bound <= (best?.score else 0.0) { return }
   (lower, upper) = block.halves() else {
-    best = Trial { position: survey.grid.center(block), score: bound }
+    position = survey.grid.center(block)
+    if survey.grid.is_underground(position) { best = Trial { position, score: bound } }
     return
   }
 

@@ -26,6 +26,7 @@ fn best_of_every_node(survey: Survey, arrivals: [Arrival], seed: Arrival) -> F64
     for y in 0..=last[1] {
       for z in 0..=last[2] {
         position = survey.grid.center(Block { first: [x, y, z], last: [x, y, z] })
+        if not survey.grid.is_underground(position) { continue }
         best = max(best, plain_score(survey, arrivals, seed, position))
       }
     }
