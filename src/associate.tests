@@ -1,0 +1,115 @@
+import random
+import ./network { Origin, Outage, Station, distance }
+import ./volcano { at_second, by_time, noise, origin_at, random_origin, shake }
+
+fn quakes_in(survey: Survey, arrivals: [Arrival], min_stations: Int = 4) -> List<Quake> {
+  associate(survey, by_time(arrivals), min_stations).quakes.sorted_by(quake => quake.origin.time)
+}
+
+fn is_close(found: Origin, real: Origin) -> Bool {
+  distance(found.position, real.position) < 0.05 and (found.time - real.time).abs() < 20ms
+}
+
+expect quakes_in(volcano.survey(), []).is_empty()
+
+test "two quakes whose waves interleave are separated" {
+  survey = volcano.survey()
+  first = origin_at(10.0, -2.2, 1.4, 6.3)
+  second = origin_at(10.0 + each(0.1, 0.4, 0.7, 1.0, 1.5), 2.5, -1.6, 2.2)
+  quakes = quakes_in(survey, shake(survey.network, first) + shake(survey.network, second))
+  expect quakes.map(quake => quake.picks.size) == [16, 16]
+  expect is_close(quakes[0].origin, first) and is_close(quakes[1].origin, second)
+}
+
+test "quakes that repeat in one place are separated" {
+  survey = volcano.survey()
+  gap = each(0.3, 0.5, 0.9, 1.3)
+  origins = List.filled_by(5, i => origin_at(10.0 + gap * F64(i), 0.6, 0.3, 4.4))
+  quakes = quakes_in(survey, origins.flat_map(origin => shake(survey.network, origin)))
+  expect quakes.size == 5
+  expect every i, quake in quakes {
+    quake.picks.size == 16 and is_close(quake.origin, origins[i])
+  }
+}
+
+test "an arrival that two quakes could have goes to the better supported" {
+  survey = volcano.survey()
+  strong = origin_at(10.0, 0.0, 0.0, 6.0)
+  weak = origin_at(10.8, 0.0, 0.0, 2.0)
+
+  // Both P waves are due at the summit at 11.6 s, and it reports them as one.
+  faint = shake(survey.network, weak)[1..10]
+  quakes = quakes_in(survey, shake(survey.network, strong) + faint)
+  expect quakes.map(quake => quake.picks.size) == [16, 9]
+  expect is_close(quakes[0].origin, strong) and is_close(quakes[1].origin, weak)
+}
+
+test "a quake needs enough stations, and enough arrivals" {
+  survey = volcano.survey()
+  arrivals = shake(survey.network, origin_at(10.0, 0.2, 0.3, 3.0))
+  expect quakes_in(survey, arrivals[..6], min_stations: 4).is_empty()
+  expect quakes_in(survey, arrivals[..6], min_stations: 3).size == 1
+  expect quakes_in(survey, arrivals[..5], min_stations: 3).is_empty()
+}
+
+test "a quake that the nearest stations missed is believed only if they were offline" {
+  var survey = volcano.survey()
+  far_only = shake(survey.network, origin_at(10.0, 0.2, 0.3, 3.0))[8..]
+  expect quakes_in(survey, far_only).is_empty()
+
+  for edit station in survey.network.stations[..4] {
+    station.outages.push(Outage { from: at_second(5.0), to: at_second(15.0) })
+  }
+
+  expect quakes_in(survey, far_only).size == 1
+}
+
+test "a station that's always offline is as good as no station" (seed: u32) {
+  var rng = random.new(seed)
+  survey = volcano.survey()
+  arrivals = jumble(edit rng, survey)
+  var with_dead = copy survey
+  dead = Station {
+    name: "DEAD",
+    position: volcano.point(0.5, 0.5, -1.0),
+    outages: [Outage { from: none, to: none }],
+  }
+
+  with_dead.network.stations.push(dead)
+  expect quakes_in(with_dead, arrivals) == quakes_in(survey, arrivals)
+}
+
+// Returns a few quakes in 10 seconds, with some arrivals lost or late, among false ones.
+fn jumble(edit rng: random.Rng, survey: Survey) -> List<Arrival> {
+  var arrivals = noise(edit rng, rng.below(20), 15.0)
+  for _ in 0..rng.below(4) {
+    second = 10.0 * rng.float()
+    for arrival in shake(survey.network, random_origin(edit rng, second)) {
+      if rng.chance(0.7) {
+        arrivals.push(Arrival { ..arrival, time: arrival.time + 1ms * rng.below(200) })
+      }
+    }
+  }
+
+  arrivals
+}
+
+test "whatever is accepted is on time, and the leftovers hold no more quakes" (seed: u32) {
+  var rng = random.new(seed)
+  survey = volcano.survey()
+  ledger = associate(survey, by_time(jumble(edit rng, survey)), 4)
+  for quake in ledger.quakes {
+    expect quake.picks.size >= 6
+    for id in quake.picks {
+      arrival = ledger.arrivals[id]
+      due = volcano.travel_seconds(
+        survey.network, quake.origin.position, arrival.station, arrival.wave,
+      )
+
+      // Times are kept in whole microseconds.
+      expect ((arrival.time - quake.origin.time).float_seconds() - due).abs() <= 0.150_001
+    }
+  }
+
+  expect quakes_in(survey, ledger.leftovers().map(id => ledger.arrivals[id])).is_empty()
+}
