@@ -1,0 +1,93 @@
+// Words the results. Quakes are numbered from 1, in order of their origin times.
+import csv
+import time
+import unicode
+import ./ledger { Ledger, Quake, stations_of }
+import ./survey { Survey }
+
+fn in_order_of_time(ledger: Ledger) -> List<Quake> {
+  claim is_permutation(result, ledger.quakes)
+
+  ledger.quakes.sorted_by(quake => quake.origin.time)
+}
+
+// A small negative number would otherwise print as -0.00.
+fn fixed(number: F64, places: u8) -> Text {
+  require places <= 15
+
+  (number.round_to(places) + 0.0).to_fixed(places)
+}
+
+fn rms_residual(survey: Survey, ledger: Ledger, quake: Quake) -> F64 {
+  squares = quake.picks.sum(id => {
+    survey.network.residual(quake.origin, ledger.arrivals[id]).float_seconds().powi(2)
+  })
+
+  (squares / F64(quake.picks.size)).sqrt()
+}
+
+// Returns a table of the quakes at these positions in `quakes`.
+fn quake_table(survey: Survey, ledger: Ledger, quakes: [Quake], members: [Size]) -> Text {
+  var rows: List<List<Text>> = [
+    ["quake", "origin time", "east km", "north km", "depth km", "stations", "arrivals", "rms s"],
+  ]
+  for member in members {
+    quake = quakes[member]
+    position = quake.origin.position
+    var row: List<Text> = [
+      "{member + 1}",
+      time.format_ms(quake.origin.time),
+      fixed(position.x, 2),
+      fixed(position.y, 2),
+      fixed(position.z, 2),
+      "{stations_of(ledger.arrivals, quake.picks).size}",
+      "{quake.picks.size}",
+      fixed(rms_residual(survey, ledger, quake), 3),
+    ]
+    if survey.grid.is_at_edge(position) { row.push("at edge") }
+    rows.push(row)
+  }
+
+  unicode.format_table(rows, [:right, :left, :right, :right, :right, :right, :right, :right])
+}
+
+pub fn catalog(survey: Survey, ledger: Ledger) -> Text {
+  quakes = in_order_of_time(ledger)
+  var text = "{quakes.size.with_noun("quake", "quakes")} from "
+    + "{ledger.arrivals.size.with_noun("arrival", "arrivals")}, "
+    + "with {ledger.leftovers().size.with_commas()} left over\n"
+  if not quakes.is_empty() {
+    text += "\n" + quake_table(survey, ledger, quakes, List.filled_by(quakes.size, i => i))
+  }
+
+  text
+}
+
+// Returns CSV with a row for each arrival. A leftover has no quake and no residual.
+pub fn assignments(survey: Survey, ledger: Ledger) -> Text {
+  quakes = in_order_of_time(ledger)
+  var owners: List<Size?> = List.filled(ledger.arrivals.size, none)
+  for index, quake in quakes {
+    for id in quake.picks { owners[id] = index }
+  }
+
+  var writer = csv.Writer.for_programs(',', line_ending: :lf)
+  writer.write_row(["station", "wave", "time", "quake", "residual_s"])
+  for id, arrival in ledger.arrivals {
+    writer.write_cell(survey.network.stations[arrival.station].name)
+    writer.write_cell(arrival.wave.letter)
+    writer.write_cell(time.format(arrival.time))
+    if owners[id] is some(index) {
+      residual = survey.network.residual(quakes[index].origin, arrival)
+      writer.write_cell("{index + 1}")
+      writer.write_cell(fixed(residual.float_seconds(), 3))
+    } else {
+      writer.write_cell("")
+      writer.write_cell("")
+    }
+
+    writer.end_row()
+  }
+
+  writer.take_text()
+}
