@@ -63,9 +63,9 @@ pub fn Grid.center(self, block: Block) -> Point {
   @low + (as_point(block.first) + as_point(block.last)).times(@step).scale(0.5)
 }
 
-// Returns how far a block's corners are from its center, which is 0 for a single node.
-pub fn Grid.radius(self, block: Block) -> F64 {
-  (as_point(block.last) - as_point(block.first)).times(@step).length() / 2.0
+// Returns how far a block reaches from its center on each axis, which is 0 for a single node.
+pub fn Grid.half_size(self, block: Block) -> Point {
+  (as_point(block.last) - as_point(block.first)).times(@step).scale(0.5)
 }
 
 // The ground is taken to be as high as the station that's nearest on the map. Without it, a shallow

@@ -4,27 +4,49 @@
 // search skips any block of nodes that can't beat the best so far, so it gives as good an answer as
 // trying every node would.
 import ./grid { Block }
-import ./network { Point, distance }
+import ./network { Point }
 import ./survey { Neighbors, Survey }
 
 pub data Trial { position: Point, score: F64 }
+
+// A wave's travel time from a block's center. From `step` away, but still in the block, it's
+// `seconds + gradient.dot(step)`, plus something from 0 to `bend`.
+data Travel { seconds: F64, gradient: Point, bend: F64 }
+
+fn travel(center: Point, radius: F64, station: Point, slowness: F64) -> Travel {
+  path = center - station
+  length = path.length()
+  if length <= radius / 2.0 {
+    // This close to the station the gradient says little, so allow for any path.
+    return Travel { seconds: 0.0, gradient: Point.zero(), bend: (length + radius) * slowness }
+  }
+
+  per_km = slowness / length
+  Travel {
+    seconds: length * slowness,
+    gradient: path.scale(per_km),
+    bend: per_km * radius * radius / 2.0,
+  }
+}
 
 // Returns a score that no node in the block exceeds, which for a single node is its own. An arrival
 // scores 1 if it's on time, falling to 0 at the edge of its window. Too few arrivals score nothing.
 fn score_bound(survey: Survey, neighbors: Neighbors, block: Block) -> F64 {
   center = survey.grid.center(block)
-  radius = survey.grid.radius(block)
-  seed_slowness = survey.network.slowness(neighbors.seed_wave)
-  start = -distance(center, neighbors.seed_position) * seed_slowness
+  half_size = survey.grid.half_size(block)
+  radius = half_size.length()
+  seed =
+    travel(center, radius, neighbors.seed_position, survey.network.slowness(neighbors.seed_wave))
   fast_window = survey.coarse_window(neighbors.seed_wave, :fast)
   slow_window = survey.coarse_window(neighbors.seed_wave, :slow)
 
   var score = 0.0, matched = 0
   for channel in neighbors.channels {
-    due = start + distance(center, channel.position) * channel.slowness
+    // Anywhere in the block, this wave follows the seed by `due`, give or take `slack`.
+    wave = travel(center, radius, channel.position, channel.slowness)
+    due = wave.seconds - seed.seconds + (wave.bend - seed.bend) / 2.0
+    slack = (wave.gradient - seed.gradient).abs().dot(half_size) + (wave.bend + seed.bend) / 2.0
 
-    // Moving by `radius` changes neither wave's path by more than that.
-    slack = radius * (seed_slowness + channel.slowness)
     miss = max((channel.nearest(due).offset - due).abs() - slack, 0.0)
     window = if channel.wave is :fast { fast_window } else { slow_window }
     if miss < window {
