@@ -19,7 +19,7 @@ fn propose(survey: Survey, ledger: Ledger, seed: ArrivalId) -> Candidate? {
   trial = try best_node(survey, neighbors)
   quake = locate(survey, ledger, neighbors, trial.position)
   heard = stations_of(ledger.arrivals, quake.picks)
-  if quake.picks.size < survey.min_arrivals or heard.size < ledger.min_stations { return none }
+  if quake.picks.size < neighbors.needed or heard.size < ledger.min_stations { return none }
 
   points = quake.picks.sum(id => {
     points_for(survey.network.residual(quake.origin, ledger.arrivals[id]), survey.tolerance)

@@ -113,3 +113,23 @@ test "whatever is accepted is on time, and the leftovers hold no more quakes" (s
 
   expect quakes_in(survey, ledger.leftovers().map(id => ledger.arrivals[id])).is_empty()
 }
+
+test "a storm of false detections gives no quake, unless chance is allowed" {
+  var rng = random.new(1)
+  storm = noise(edit rng, 150, 40.0)
+  survey = volcano.survey()
+  expect quakes_in(survey, storm).is_empty()
+  expect not quakes_in(Survey { ..survey, max_chance: 1.0 }, storm).is_empty()
+}
+
+test "a faint quake that's lost among others is found in the leftovers" {
+  survey = volcano.survey()
+  faint = shake(survey.network, origin_at(12.0, 1.0, 0.5, 2.0))[..8]
+  strong = List.filled_by(6, i => origin_at(4.0 * F64(i), -2.0, -1.0, 7.0))
+  arrivals = by_time(strong.flat_map(origin => shake(survey.network, origin)) + faint)
+
+  untouched = Ledger(arrivals, 4)
+  at_first = untouched.leftovers().filter_map(seed => propose(survey, untouched, seed))
+  expect at_first.all(candidate => candidate.quake.origin.position.z > 5.0)
+  expect associate(survey, arrivals, 4).quakes.size == 7
+}

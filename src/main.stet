@@ -3,6 +3,7 @@ import cli
 import io
 import system
 import ./associate { associate }
+import ./chance { Probability, free_fits }
 import ./grid { Extent, Grid, Spacing }
 import ./input
 import ./network { Network, Speed }
@@ -10,22 +11,23 @@ import ./report
 import ./survey { Survey, Tolerance }
 
 type StationCount = Int where it >= 3, "has to be at least 3, or a quake can't be located"
-type ArrivalCount = Int where it >= 4, "has to be at least 4, or a quake can't be located"
+type ArrivalCount = Int where it > free_fits, "has to be at least 5, since any 4 arrivals fit"
 
 // Groups wave arrivals into earthquakes, and earthquakes into swarms.
 data Options {
-  stations: cli.File,              // CSV with the columns station, east_km, north_km, elevation_km
-  arrivals: cli.FileOrDash,        // CSV with the columns station, wave, time
-  outages: cli.File?,              // CSV with the columns station, from, to
-  p_speed: Speed,                  // speed of the fast wave
-  s_speed: Speed,                  // speed of the slow wave
-  tolerance: Tolerance = 150ms,    // how early or late an arrival may be
-  min_stations: StationCount = 4,  // fewest stations for a quake
-  min_arrivals: ArrivalCount = 6,  // fewest arrivals for a quake
-  spacing: Spacing = 1.0,          // distance between trial origins
-  margin: Extent = 5.0,            // how far past the stations to search
-  max_depth: Extent = 20.0,        // how far below sea level to search
-  assignments: Bool,               // print each arrival's quake as CSV, in place of the catalog
+  stations: cli.File,               // CSV with the columns station, east_km, north_km, elevation_km
+  arrivals: cli.FileOrDash,         // CSV with the columns station, wave, time
+  outages: cli.File?,               // CSV with the columns station, from, to
+  p_speed: Speed,                   // speed of the fast wave
+  s_speed: Speed,                   // speed of the slow wave
+  tolerance: Tolerance = 150ms,     // how early or late an arrival may be
+  min_stations: StationCount = 4,   // fewest stations for a quake
+  min_arrivals: ArrivalCount = 6,   // fewest arrivals for a quake
+  max_chance: Probability = 0.001,  // refuse what stray arrivals would match more often than this
+  spacing: Spacing = 1.0,           // distance between trial origins
+  margin: Extent = 5.0,             // how far past the stations to search
+  max_depth: Extent = 20.0,         // how far below sea level to search
+  assignments: Bool,                // print each arrival's quake as CSV, in place of the catalog
 } where s_speed < p_speed, "--s-speed has to be less than --p-speed"
 
 Options is cli.Cli {
@@ -34,6 +36,7 @@ Options is cli.Cli {
   outages as "--outages FILE",
   p_speed as "-p --p-speed KM/S",
   s_speed as "-s --s-speed KM/S",
+  max_chance as "--max-chance P",
   spacing as "--spacing KM",
   margin as "--margin KM",
   max_depth as "--max-depth KM"
@@ -57,7 +60,13 @@ fn load_survey(options: Options) -> Survey {
   grid = Grid.around(stations, options.margin, options.max_depth, options.spacing)
     else fail Unusable { message: "--max-depth has to be below every station" }
   network = Network { stations, fast_speed: options.p_speed, slow_speed: options.s_speed }
-  Survey { network, grid, tolerance: options.tolerance, min_arrivals: options.min_arrivals }
+  Survey {
+    network,
+    grid,
+    tolerance: options.tolerance,
+    min_arrivals: options.min_arrivals,
+    max_chance: options.max_chance,
+  }
 }
 
 fn run(options: Options) -> Text {

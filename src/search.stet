@@ -55,7 +55,7 @@ fn score_bound(survey: Survey, neighbors: Neighbors, block: Block) -> F64 {
     }
   }
 
-  if matched < survey.min_arrivals { 0.0 } else { score }
+  if matched < neighbors.needed { 0.0 } else { score }
 }
 
 fn improve(survey: Survey, neighbors: Neighbors, block: Block, bound: F64, edit best: Trial?) {

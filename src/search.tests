@@ -4,7 +4,13 @@ import ./network { Arrival, Wave }
 import ./volcano { by_time, noise, origin_at, random_origin, shake, travel_seconds }
 
 // Scores a position in the plain way, against every arrival however far off it is.
-fn plain_score(survey: Survey, arrivals: [Arrival], seed: Arrival, position: Point) -> F64 {
+fn plain_score(
+  survey: Survey,
+  arrivals: [Arrival],
+  seed: Arrival,
+  needed: Int,
+  position: Point,
+) -> F64 {
   start = -travel_seconds(survey.network, position, seed.station, seed.wave)
   var best = Map<(Size, Wave), F64>()
   for arrival in arrivals {
@@ -16,10 +22,10 @@ fn plain_score(survey: Survey, arrivals: [Arrival], seed: Arrival, position: Poi
     score = max(score, 1.0 - share * share)
   }
 
-  if best.size < survey.min_arrivals { 0.0 } else { best.values().sum() }
+  if best.size < needed { 0.0 } else { best.values().sum() }
 }
 
-fn best_of_every_node(survey: Survey, arrivals: [Arrival], seed: Arrival) -> F64 {
+fn best_of_every_node(survey: Survey, arrivals: [Arrival], seed: Arrival, needed: Int) -> F64 {
   last = survey.grid.whole.last
   var best = 0.0
   for x in 0..=last[0] {
@@ -27,7 +33,7 @@ fn best_of_every_node(survey: Survey, arrivals: [Arrival], seed: Arrival) -> F64
       for z in 0..=last[2] {
         position = survey.grid.center(Block { first: [x, y, z], last: [x, y, z] })
         if not survey.grid.is_underground(position) { continue }
-        best = max(best, plain_score(survey, arrivals, seed, position))
+        best = max(best, plain_score(survey, arrivals, seed, needed, position))
       }
     }
   }
@@ -46,11 +52,12 @@ test "skipping blocks finds as good a node as trying every one" (seed: u32, quak
 
   ledger = Ledger(by_time(arrivals), 4)
   id = rng.below(arrivals.size)
-  expected = best_of_every_node(survey, arrivals, ledger.arrivals[id])
-  match best_node(survey, survey.neighbors(ledger, id)) {
+  neighbors = survey.neighbors(ledger, id)
+  expected = best_of_every_node(survey, arrivals, ledger.arrivals[id], neighbors.needed)
+  match best_node(survey, neighbors) {
     some(trial) => {
       expect trial.score.is_near(expected, 1e-9)
-      expect plain_score(survey, arrivals, ledger.arrivals[id], trial.position)
+      expect plain_score(survey, arrivals, ledger.arrivals[id], neighbors.needed, trial.position)
         .is_near(expected, 1e-9)
     }
     none => expect expected == 0.0

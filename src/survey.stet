@@ -1,4 +1,5 @@
 // What the search is given besides the arrivals, and the view that it takes of those.
+import ./chance { Probability, arrivals_to_stand_out, stray_chance }
 import ./grid { Grid }
 import ./ledger { ArrivalId, Ledger }
 import ./network { Network, Point, Wave, seconds }
@@ -10,6 +11,7 @@ pub data Survey {
   grid: Grid,
   tolerance: Tolerance,  // How early or late an arrival may be for its quake.
   min_arrivals: Int,
+  max_chance: Probability,  // How likely it may be that unrelated arrivals would fit as well.
 }
 
 // Returns the seconds by which an arrival may miss a trial origin on the grid. That's more than the
@@ -48,6 +50,7 @@ pub data Neighbors {
   seed_wave: Wave,
   seed_position: Point,
   channels: List<Channel>,
+  needed: Int,  // The fewest of them that make a quake, which is more where they're crowded.
 }
 
 // The ledger's arrivals have to be in order of time.
@@ -65,7 +68,10 @@ pub fn Survey.neighbors(self, ledger: Ledger, seed_id: ArrivalId) -> Neighbors {
     by_channel.get_or_insert((arrival.station, arrival.wave), []).push(onset)
   }
 
+  // One arrival in each channel may be the quake's own.
+  strays = by_channel.map((_, onsets) => stray_chance(onsets.size - 1, reach * 2, @tolerance))
   Neighbors {
+    needed: max(@min_arrivals, arrivals_to_stand_out(strays, @max_chance)),
     seed_time: seed.time,
     seed_wave: seed.wave,
     seed_position: @network.stations[seed.station].position,

@@ -29,7 +29,7 @@ pub fn survey(spacing: Spacing = 1.0) -> Survey {
   stations = List.filled_by(positions.size, i => Station { name: "S{i}", position: positions[i] })
   grid = Grid.around(stations, 2.0, 10.0, spacing) else panic("that's below the stations")
   network = Network { stations, fast_speed: 5.0, slow_speed: 2.8 }
-  Survey { network, grid, tolerance: 150ms, min_arrivals: 6 }
+  Survey { network, grid, tolerance: 150ms, min_arrivals: 6, max_chance: 0.001 }
 }
 
 pub fn travel_seconds(network: Network, from: Point, station: Size, wave: Wave) -> F64 {

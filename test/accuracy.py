@@ -18,3 +18,5 @@ def check(gap, false_per_quake, least_found, most_false):
 
 check(gap=20, false_per_quake=3, least_found=0.99, most_false=0.01)
 check(gap=5, false_per_quake=3, least_found=0.97, most_false=0.02)
+check(gap=2, false_per_quake=3, least_found=0.95, most_false=0.04)
+check(gap=5, false_per_quake=16, least_found=0.95, most_false=0.04)
