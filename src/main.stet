@@ -9,9 +9,12 @@ import ./input
 import ./network { Network, Speed }
 import ./report
 import ./survey { Survey, Tolerance }
+import ./swarms { Linking }
 
 type StationCount = Int where it >= 3, "has to be at least 3, or a quake can't be located"
 type ArrivalCount = Int where it > free_fits, "has to be at least 5, since any 4 arrivals fit"
+type Gap = Duration where it >= 0s, "can't be negative"
+type SwarmSize = Int where it >= 3, "has to be at least 3"
 
 // Groups wave arrivals into earthquakes, and earthquakes into swarms.
 data Options {
@@ -27,6 +30,9 @@ data Options {
   spacing: Spacing = 1.0,           // distance between trial origins
   margin: Extent = 5.0,             // how far past the stations to search
   max_depth: Extent = 20.0,         // how far below sea level to search
+  swarm_distance: Extent = 2.0,     // quakes this close are linked into a swarm
+  swarm_gap: Gap = 1h,              // unless they're farther apart in time than this
+  min_swarm: SwarmSize = 3,         // fewest quakes for a swarm
   assignments: Bool,                // print each arrival's quake as CSV, in place of the catalog
 } where s_speed < p_speed, "--s-speed has to be less than --p-speed"
 
@@ -39,7 +45,8 @@ Options is cli.Cli {
   max_chance as "--max-chance P",
   spacing as "--spacing KM",
   margin as "--margin KM",
-  max_depth as "--max-depth KM"
+  max_depth as "--max-depth KM",
+  swarm_distance as "--swarm-distance KM"
 }
 
 type Unusable { message: Text }
@@ -76,11 +83,14 @@ fn run(options: Options) -> Text {
   })
 
   ledger = associate(survey, arrivals, options.min_stations)
-  if options.assignments {
-    report.assignments(survey, ledger)
-  } else {
-    report.catalog(survey, ledger)
+  if options.assignments { return report.assignments(survey, ledger) }
+  linking = Linking {
+    distance_km: options.swarm_distance,
+    gap: options.swarm_gap,
+    min_quakes: options.min_swarm,
   }
+
+  report.catalog(survey, ledger, linking)
 }
 
 fn report_error(exit_code: u8, message: Str) -> u8 {

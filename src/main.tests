@@ -45,6 +45,7 @@ test "the catalog of one quake" with scenarios {
   expected = """
     1 quake from 9 arrivals, with 1 left over
 
+    In no swarm: 1 quake
     quake  origin time               east km  north km  depth km  stations  arrivals  rms s
         1  2027-01-08T12:00:00.000Z     0.00      0.00     12.00         5         8  0.000
 
@@ -92,6 +93,17 @@ test "outages excuse the stations that missed a quake" with scenarios {
 
     write_file("outages", "station,from,to\nA,2027-01-08T11:00:00Z,2027-01-08T13:00:00Z\n")
     expect run_command("{usual} --outages outages").stdout.starts_with("1 quake ")
+  })
+}
+
+test "the options that shape a swarm" with scenarios {
+  rows = arrivals.lines()[1..].join("\n")
+  three = "{arrivals}\n{rows.replace("T12:00", "T12:10")}\n{rows.replace("T12:00", "T13:05")}"
+  with_tool(() => {
+    write_file("arrivals", three)
+    expect run_command(usual).stdout.contains("\nSwarm 1: 3 quakes in 1:05:00\n")
+    expect run_command("{usual} --swarm-gap 50m").stdout.contains("\nIn no swarm: 3 quakes\n")
+    expect run_command("{usual} --min-swarm 4").stdout.contains("\nIn no swarm: 3 quakes\n")
   })
 }
 

@@ -3,7 +3,9 @@ import csv
 import time
 import unicode
 import ./ledger { Ledger, Quake, stations_of }
+import ./network { Origin }
 import ./survey { Survey }
+import ./swarms { Linking, group }
 
 fn in_order_of_time(ledger: Ledger) -> List<Quake> {
   claim is_permutation(result, ledger.quakes)
@@ -51,13 +53,31 @@ fn quake_table(survey: Survey, ledger: Ledger, quakes: [Quake], members: [Size])
   unicode.format_table(rows, [:right, :left, :right, :right, :right, :right, :right, :right])
 }
 
-pub fn catalog(survey: Survey, ledger: Ledger) -> Text {
+fn hours_minutes_seconds(span: Duration) -> Text {
+  total = span.seconds()
+  "{total / 3600}:{(total / 60 % 60).zero_pad(2)}:{(total % 60).zero_pad(2)}"
+}
+
+fn swarm_summary(origins: [Origin]) -> Text {
+  span = origins[origins.size - 1].time - origins[0].time
+  "{origins.size.with_noun("quake", "quakes")} in {hours_minutes_seconds(span)}"
+}
+
+pub fn catalog(survey: Survey, ledger: Ledger, linking: Linking) -> Text {
   quakes = in_order_of_time(ledger)
+  grouping = group(quakes.map(quake => quake.origin), linking)
   var text = "{quakes.size.with_noun("quake", "quakes")} from "
     + "{ledger.arrivals.size.with_noun("arrival", "arrivals")}, "
     + "with {ledger.leftovers().size.with_commas()} left over\n"
-  if not quakes.is_empty() {
-    text += "\n" + quake_table(survey, ledger, quakes, List.filled_by(quakes.size, i => i))
+  for index, members in grouping.swarms {
+    origins = members.map(member => quakes[member].origin)
+    text += "\nSwarm {index + 1}: {swarm_summary(origins)}\n"
+    text += quake_table(survey, ledger, quakes, members)
+  }
+
+  if not grouping.isolated.is_empty() {
+    text += "\nIn no swarm: {grouping.isolated.size.with_noun("quake", "quakes")}\n"
+    text += quake_table(survey, ledger, quakes, grouping.isolated)
   }
 
   text
