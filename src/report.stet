@@ -2,8 +2,9 @@
 import csv
 import time
 import unicode
+import ./drift { Drift, Shift, fit_drift }
 import ./ledger { Ledger, Quake, stations_of }
-import ./network { Origin }
+import ./network { Origin, Point }
 import ./survey { Survey }
 import ./swarms { Linking, group }
 
@@ -58,9 +59,33 @@ fn hours_minutes_seconds(span: Duration) -> Text {
   "{total / 3600}:{(total / 60 % 60).zero_pad(2)}:{(total % 60).zero_pad(2)}"
 }
 
+fn place(point: Point) -> Text {
+  "east {fixed(point.x, 2)}, north {fixed(point.y, 2)}, depth {fixed(point.z, 2)} km"
+}
+
+fn compass_point(bearing: Int) -> Str {
+  ["N", "NE", "E", "SE", "S", "SW", "W", "NW"][(2 * bearing + 45) / 90 % 8]
+}
+
+fn describe_shift(shift: Shift, direction: Str, span: Duration) -> Text {
+  amount = "{fixed(shift.km, 2)} ± {fixed(shift.margin, 2)} km"
+  if not shift.is_clear() { return "no clear drift ({amount})" }
+  "{amount} {direction}, at {fixed(shift.km * 3600.0 / span.float_seconds(), 3)} km/h"
+}
+
+fn describe_drift(drift: Drift) -> Text {
+  heading = "to the {compass_point(drift.bearing())} ({drift.bearing().zero_pad(3)}°)"
+  up_or_down = if drift.is_rising() { "upward" } else { "downward" }
+  "  from      {place(drift.start)}\n"
+    + "  to        {place(drift.end)}\n"
+    + "  position  {describe_shift(drift.horizontal(), heading, drift.span)}\n"
+    + "  depth     {describe_shift(drift.vertical(), up_or_down, drift.span)}\n"
+}
+
 fn swarm_summary(origins: [Origin]) -> Text {
-  span = origins[origins.size - 1].time - origins[0].time
-  "{origins.size.with_noun("quake", "quakes")} in {hours_minutes_seconds(span)}"
+  count = origins.size.with_noun("quake", "quakes")
+  drift = fit_drift(origins) else return "{count} at one moment, so it has no drift\n"
+  "{count} in {hours_minutes_seconds(drift.span)}\n{describe_drift(drift)}"
 }
 
 pub fn catalog(survey: Survey, ledger: Ledger, linking: Linking) -> Text {
