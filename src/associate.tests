@@ -133,3 +133,18 @@ test "a faint quake that's lost among others is found in the leftovers" {
   expect at_first.all(candidate => candidate.quake.origin.position.z > 5.0)
   expect associate(survey, arrivals, 4).quakes.size == 7
 }
+
+test "a busy swarm doesn't drown out a network of four stations" {
+  survey = volcano.survey()
+  gap = each(1.5, 2.5)
+  origins = List.filled_by(20, i => origin_at(gap * F64(i), 0.4, 0.7, 3.0 + 0.05 * F64(i)))
+  quakes = quakes_in(survey, origins.flat_map(origin => shake(survey.network, origin)[..8]))
+  expect quakes.size == 20
+}
+
+test "two quakes that only just have enough arrivals don't rule each other out" {
+  survey = volcano.survey()
+  origins = [origin_at(10.0, 0.4, 0.7, 3.0), origin_at(14.0, 0.4, 0.7, 3.0)]
+  arrivals = origins.flat_map(origin => shake(survey.network, origin)[1..7])
+  expect quakes_in(survey, arrivals).size == 2
+}

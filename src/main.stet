@@ -3,7 +3,7 @@ import cli
 import io
 import system
 import ./associate { associate }
-import ./chance { Probability, free_fits }
+import ./chance { Probability }
 import ./grid { Extent, Grid, Spacing }
 import ./input
 import ./network { Network, Speed }
@@ -12,7 +12,7 @@ import ./survey { Survey, Tolerance }
 import ./swarms { Linking }
 
 type StationCount = Int where it >= 3, "has to be at least 3, or a quake can't be located"
-type ArrivalCount = Int where it > free_fits, "has to be at least 5, since any 4 arrivals fit"
+type ArrivalCount = Int where it >= 5, "has to be at least 5, since any 4 arrivals fit"
 type Gap = Duration where it >= 0s, "can't be negative"
 type SwarmSize = Int where it >= 3, "has to be at least 3"
 

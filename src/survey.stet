@@ -1,8 +1,8 @@
 // What the search is given besides the arrivals, and the view that it takes of those.
-import ./chance { Probability, arrivals_to_stand_out, stray_chance }
+import ./chance { Probability, arrivals_to_stand_out, pattern_count, stray_chance }
 import ./grid { Grid }
 import ./ledger { ArrivalId, Ledger }
-import ./network { Network, Point, Wave, seconds }
+import ./network { Arrival, Network, Point, Wave, seconds }
 
 pub type Tolerance = Duration where 1ms <= it <= 60s, "has to be from 1ms to 60s"
 
@@ -32,7 +32,7 @@ pub fn Survey.reach(self) -> Duration {
 pub data Onset { id: ArrivalId, offset: F64 }
 
 // The free arrivals of one wave at one station, in order of time.
-pub data Channel { wave: Wave, position: Point, slowness: F64, onsets: List<Onset> }
+pub data Channel { station: Size, wave: Wave, position: Point, slowness: F64, onsets: List<Onset> }
   where onsets.size > 0
 
 pub fn Channel.nearest(self, offset: F64) -> Onset {
@@ -55,6 +55,8 @@ pub data Neighbors {
 
 // The ledger's arrivals have to be in order of time.
 pub fn Survey.neighbors(self, ledger: Ledger, seed_id: ArrivalId) -> Neighbors {
+  require seed_id < ledger.arrivals.size, ledger.is_free(seed_id)
+
   seed = ledger.arrivals[seed_id]
   reach = @reach()
   first = ledger.arrivals.partition_point(arrival => arrival.time < seed.time - reach)
@@ -68,18 +70,35 @@ pub fn Survey.neighbors(self, ledger: Ledger, seed_id: ArrivalId) -> Neighbors {
     by_channel.get_or_insert((arrival.station, arrival.wave), []).push(onset)
   }
 
-  // One arrival in each channel may be the quake's own.
-  strays = by_channel.map((_, onsets) => stray_chance(onsets.size - 1, reach * 2, @tolerance))
+  channels = by_channel.map(((station, wave), onsets) => Channel {
+    station,
+    wave,
+    position: @network.stations[station].position,
+    slowness: @network.slowness(wave),
+    onsets,
+  })
+
   Neighbors {
-    needed: max(@min_arrivals, arrivals_to_stand_out(strays, @max_chance)),
     seed_time: seed.time,
     seed_wave: seed.wave,
     seed_position: @network.stations[seed.station].position,
-    channels: by_channel.map(((station, wave), onsets) => Channel {
-      wave,
-      position: @network.stations[station].position,
-      slowness: @network.slowness(wave),
-      onsets,
-    }),
+    needed: @arrivals_needed(seed, channels, reach * 2),
+    channels,
   }
+}
+
+// Only stations that have arrivals are looked at, so one that's offline can't raise the bar.
+fn Survey.arrivals_needed(self, seed: Arrival, channels: [Channel], span: Duration) -> Int {
+  var strays = List<F64>(), total_km = 0.0
+  for channel in channels {
+    total_km += @network.distance_to(seed.station, channel.position)
+    if channel.station == seed.station and channel.wave == seed.wave { continue }
+
+    // One of a channel's arrivals may be the quake's own.
+    strays.push(stray_chance(channel.onsets.size - 1, span, @tolerance))
+  }
+
+  crossing = seconds(total_km / F64(channels.size) * @network.slowness(:slow))
+  patterns = pattern_count(crossing, @tolerance)
+  max(@min_arrivals, arrivals_to_stand_out(strays, patterns, @max_chance))
 }
