@@ -15,6 +15,7 @@ fn is_better(one: Candidate, other: Candidate) -> Bool {
 
 // Returns the quake that a seed leads to among the free arrivals, if it's good enough to accept.
 fn propose(survey: Survey, ledger: Ledger, seed: ArrivalId) -> Candidate? {
+  if survey.network.is_glitch(ledger.arrivals[seed]) { return none }
   neighbors = survey.neighbors(ledger, seed)
   trial = try best_node(survey, neighbors)
   quake = locate(survey, ledger, neighbors, trial.position)

@@ -148,3 +148,27 @@ test "two quakes that only just have enough arrivals don't rule each other out" 
   arrivals = origins.flat_map(origin => shake(survey.network, origin)[1..7])
   expect quakes_in(survey, arrivals).size == 2
 }
+
+test "stations that chatter and then go offline don't raise the bar for a quake" {
+  var survey = volcano.survey()
+  var arrivals = copy shake(survey.network, origin_at(10.0, 0.4, 0.7, 3.0))[1..7]
+  for station in 4..8 {
+    survey.network.stations[station].outages.push(Outage { from: at_second(5.0), to: none })
+    for i in 0..40 {
+      time = at_second(2.0 + 0.05 * F64(i))
+      arrivals += [Arrival { time, station, wave: :fast }, Arrival { time, station, wave: :slow }]
+    }
+  }
+
+  // The chatter is so regular that some of it may pass for quakes of its own.
+  expect quakes_in(survey, arrivals)
+    .any(quake => is_close(quake.origin, origin_at(10.0, 0.4, 0.7, 3.0)))
+}
+
+test "what a station reports while it's offline is left over" {
+  var survey = volcano.survey()
+  survey.network.stations[2].outages.push(Outage { from: none, to: none })
+  ledger = associate(survey, by_time(shake(survey.network, origin_at(10.0, 0.4, 0.7, 3.0))), 4)
+  expect ledger.quakes.size == 1
+  expect ledger.leftovers().map(id => ledger.arrivals[id].station) == [2, 2]
+}

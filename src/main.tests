@@ -96,6 +96,14 @@ test "outages excuse the stations that missed a quake" with scenarios {
   })
 }
 
+test "arrivals from an offline station are counted in the first line" with scenarios {
+  with_tool(() => {
+    write_file("outages", "station,from,to\nMID,2027-01-08T12:00:07Z,\n")
+    expect run_command("{usual} --outages outages").stdout.lines()[0]
+      == "1 quake from 9 arrivals, with 1 left over (1 from offline stations)"
+  })
+}
+
 test "the options that shape a swarm" with scenarios {
   rows = arrivals.lines()[1..].join("\n")
   three = "{arrivals}\n{rows.replace("T12:00", "T12:10")}\n{rows.replace("T12:00", "T13:05")}"

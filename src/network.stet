@@ -14,6 +14,11 @@ pub data Outage { from: Moment?, to: Moment? }
 
 pub data Station { name: Text, position: Point, outages: List<Outage> = [] }
 
+// Returns true if the station was offline at any moment from `start` to `end`.
+pub fn Station.has_outage_in(self, start: Moment, end: Moment) -> Bool {
+  @outages.any(outage => (outage.from else end) <= end and start <= (outage.to else start))
+}
+
 // In kilometers per second.
 pub type Speed = F64 where 0.01 <= it <= 20.0, "has to be from 0.01 to 20 km/s"
 
@@ -30,6 +35,11 @@ pub fn distance(a: Point, b: Point) -> F64 { (a - b).length() }
 
 pub fn seconds(count: F64) -> Duration {
   Duration.from_float_seconds(count) else panic("positions and speeds are finite")
+}
+
+// An arrival from a station that was offline is a glitch, and is never used.
+pub fn Network.is_glitch(self, arrival: Arrival) -> Bool {
+  @stations[arrival.station].has_outage_in(arrival.time, arrival.time)
 }
 
 // Returns the seconds that a wave takes to go one kilometer.

@@ -88,12 +88,18 @@ fn swarm_summary(origins: [Origin]) -> Text {
   "{count} in {hours_minutes_seconds(drift.span)}\n{describe_drift(drift)}"
 }
 
+fn headline(survey: Survey, ledger: Ledger) -> Text {
+  glitches = ledger.arrivals.count(arrival => survey.network.is_glitch(arrival))
+  note = if glitches == 0 { "" } else { " ({glitches.with_commas()} from offline stations)" }
+  "{ledger.quakes.size.with_noun("quake", "quakes")} from "
+    + "{ledger.arrivals.size.with_noun("arrival", "arrivals")}, "
+    + "with {ledger.leftovers().size.with_commas()} left over{note}\n"
+}
+
 pub fn catalog(survey: Survey, ledger: Ledger, linking: Linking) -> Text {
   quakes = in_order_of_time(ledger)
   grouping = group(quakes.map(quake => quake.origin), linking)
-  var text = "{quakes.size.with_noun("quake", "quakes")} from "
-    + "{ledger.arrivals.size.with_noun("arrival", "arrivals")}, "
-    + "with {ledger.leftovers().size.with_commas()} left over\n"
+  var text = headline(survey, ledger)
   for index, members in grouping.swarms {
     origins = members.map(member => quakes[member].origin)
     text += "\nSwarm {index + 1}: {swarm_summary(origins)}\n"

@@ -1,6 +1,6 @@
 // Weighs a candidate: its arrivals count for it, and stations that should have heard it and didn't
 // count against it.
-import ./network { Network, Origin, Outage, Station, Wave }
+import ./network { Network, Origin, Station, Wave }
 
 // What an arrival that's exactly on time adds to a candidate's support.
 const arrival_points = 1000
@@ -16,10 +16,6 @@ pub fn points_for(residual: Duration, tolerance: Duration) -> Int {
   arrival_points - arrival_points * residual.micros().pow(2) / tolerance.micros().pow(2)
 }
 
-fn overlaps(outage: Outage, start: Moment, end: Moment) -> Bool {
-  (outage.from else end) <= end and start <= (outage.to else start)
-}
-
 spec fn is_offline_at(station: Station, moment: Moment) -> Bool {
   any outage in station.outages {
     (if outage.from is some(from) { from <= moment })
@@ -31,9 +27,7 @@ spec fn is_offline_at(station: Station, moment: Moment) -> Bool {
 fn was_offline(network: Network, tolerance: Duration, origin: Origin, station: Size) -> Bool {
   Wave.all.any(wave => {
     due = network.due(origin, station, wave)
-    network.stations[station].outages.any(
-      outage => overlaps(outage, due - tolerance, due + tolerance)
-    )
+    network.stations[station].has_outage_in(due - tolerance, due + tolerance)
   })
 }
 

@@ -1,3 +1,4 @@
+import ./network { Outage }
 import ./volcano { origin_at }
 
 // A quake under the summit, so the stations are in order of distance from it.

@@ -64,8 +64,8 @@ pub fn Survey.neighbors(self, ledger: Ledger, seed_id: ArrivalId) -> Neighbors {
 
   var by_channel = Map<(Size, Wave), List<Onset>>()
   for id in first..end {
-    if not ledger.is_free(id) { continue }
     arrival = ledger.arrivals[id]
+    if not ledger.is_free(id) or @network.is_glitch(arrival) { continue }
     onset = Onset { id, offset: (arrival.time - seed.time).float_seconds() }
     by_channel.get_or_insert((arrival.station, arrival.wave), []).push(onset)
   }
@@ -82,23 +82,26 @@ pub fn Survey.neighbors(self, ledger: Ledger, seed_id: ArrivalId) -> Neighbors {
     seed_time: seed.time,
     seed_wave: seed.wave,
     seed_position: @network.stations[seed.station].position,
-    needed: @arrivals_needed(seed, channels, reach * 2),
+    needed: @arrivals_needed(seed, channels, reach),
     channels,
   }
 }
 
-// Only stations that have arrivals are looked at, so one that's offline can't raise the bar.
-fn Survey.arrivals_needed(self, seed: Arrival, channels: [Channel], span: Duration) -> Int {
+fn Survey.arrivals_needed(self, seed: Arrival, channels: [Channel], reach: Duration) -> Int {
   var strays = List<F64>(), total_km = 0.0
   for channel in channels {
-    total_km += @network.distance_to(seed.station, channel.position)
     if channel.station == seed.station and channel.wave == seed.wave { continue }
 
+    // A station that may have been offline for this quake mustn't raise the bar for it.
+    station = @network.stations[channel.station]
+    if station.has_outage_in(seed.time - reach, seed.time + reach) { continue }
+
     // One of a channel's arrivals may be the quake's own.
-    strays.push(stray_chance(channel.onsets.size - 1, span, @tolerance))
+    strays.push(stray_chance(channel.onsets.size - 1, reach * 2, @tolerance))
+    total_km += @network.distance_to(seed.station, station.position)
   }
 
-  crossing = seconds(total_km / F64(channels.size) * @network.slowness(:slow))
-  patterns = pattern_count(crossing, @tolerance)
+  mean_km = total_km / F64(strays.size + 1)  // The seed's own channel is 0 km away.
+  patterns = pattern_count(seconds(mean_km * @network.slowness(:slow)), @tolerance)
   max(@min_arrivals, arrivals_to_stand_out(strays, patterns, @max_chance))
 }
