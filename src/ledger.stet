@@ -32,7 +32,16 @@ pub type Ledger {
   }
 
   // No quake has two arrivals of one wave from one station.
-  claim every quake in @quakes { has_each_wave_once(@arrivals, quake.picks) }
+  claim every quake in @quakes {
+    every i, one in quake.picks {
+      every j, other in quake.picks {
+        if @arrivals[one].station == @arrivals[other].station
+            and @arrivals[one].wave == @arrivals[other].wave {
+          i == j
+        }
+      }
+    }
+  }
 
   // No quake has too few stations.
   claim every quake in @quakes { stations_of(@arrivals, quake.picks).size >= @min_stations }
