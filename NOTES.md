@@ -6,6 +6,10 @@
   minimum stays as it is, so with too much of the network down, nothing is accepted.
 - **Does each arrival say which wave it is?** Here it has to be marked P (fast) or S (slow), and
   the mark is believed.
+- **What if a station reports an arrival while it's listed as offline?** Here the outage is believed,
+  so the arrival is left over, and the catalog's first line counts it.
+- **What's a swarm?** Here it's a chain of at least 3 quakes, each within 2 km and an hour of another.
+  Options change all three. Two clusters that come that close are one swarm, with one drift.
 
 ## Rules that must always hold
 1. No arrival is used for two quakes.
@@ -16,3 +20,21 @@
    catalog once.
 6. Every arrival in a quake came when that quake's wave was due, within the tolerance.
 7. The order of the rows in my files doesn't change the catalog.
+
+## Other rules
+- By default a quake needs 4 stations and 6 arrivals, each within 150 ms of when it's due.
+- It needs more arrivals where they're crowded, so that strays would do as well for only about one
+  starting arrival in 1,000 (`--max-chance`). Crowding is averaged over the time that a slow wave
+  takes to cross the search box, before and after, so a shorter burst of noise is underrated.
+- A candidate is refused if more stations were silent than half of those that heard it.
+- Between candidates with equal support, the one that was found from the earlier arrival wins. An
+  accepted quake never gives an arrival back.
+- Rows with the same station, wave and time are one arrival. Rows that differ at all are two, so a
+  detector that triggers twice at most stations gives two quakes.
+- An outage includes both of its ends.
+- The ground is uniform, so waves go in straight lines. Its surface is as high as the nearest station,
+  and depths are below sea level, so a quake inside the cone has a negative depth.
+- Stations that stand in one line can't tell which side of it a quake is on, and one is chosen.
+- Numbers that look like the wrong unit are refused: an elevation outside -12 to 9 km, stations over
+  1,000 km apart, and a speed outside 0.01 to 20 km/s.
+- Any bad row, or an unknown station, refuses the whole run. Station names are case-sensitive.
