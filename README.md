@@ -60,7 +60,8 @@ cores. Many false detections, a fine `--spacing` or a very wide `--margin` make 
 - No quake has two arrivals of one wave from one station.
 - Every quake has at least the minimum number of different stations.
 
-Each candidate is checked against these as it's accepted, and one that broke them would stop the run.
+These hold because each quake is checked as it's added to the list. That the search only offers
+quakes that pass is tested, and the run would stop if it didn't.
 
 **Also proved:** a station that was offline when either wave was due, give or take the tolerance,
 isn't counted as silent, so it can't lower a candidate's support. Working out when a wave is due is
