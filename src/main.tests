@@ -41,6 +41,17 @@ fn refusal(message: Str) -> CommandResult {
   CommandResult { exit_code: 2, stderr: "quakeswarm: {message}\n" }
 }
 
+fn headline(options: Str) -> Text { run_command("{usual} {options}").stdout.lines()[0] }
+
+// Returns the words of the last quake's row, from its position on.
+fn quake_row(options: Str) -> List<Text> {
+  output = run_command("{usual} {options}").stdout
+  row = output.lines().last() else panic("nothing was printed")
+  var words = List<Text>()
+  for word in row.words() { words.push(word) }
+  copy words[2..]
+}
+
 test "the catalog of one quake" with scenarios {
   expected = """
     1 quake from 9 arrivals, with 1 left over
@@ -73,6 +84,47 @@ test "each arrival's quake" with scenarios {
     """
   with_tool(() => {
     expect run_command("{usual} --assignments") == CommandResult { stdout: expected }
+  })
+}
+
+test "--tolerance decides whether a late arrival is taken" with scenarios {
+  with_tool(() => {
+    write_file("arrivals", "{arrivals}\nNORTH,S,2027-01-08T12:00:06.1Z")
+    expect headline("") == "1 quake from 10 arrivals, with 1 left over"
+    expect headline("--tolerance 10ms") == "1 quake from 10 arrivals, with 2 left over"
+  })
+}
+
+test "--max-chance decides whether a quake stands out from stray arrivals" with scenarios {
+  // Each of the quake's eight channels gets a stray, a second after the one before.
+  var crowded: Text = arrivals
+  for i, row in ["MID,P", "EAST,S", "NORTH,P", "WEST,S", "SOUTH,P", "MID,S", "EAST,P", "WEST,P"] {
+    crowded += "\n{row},2027-01-08T11:59:{52 + i}Z"
+  }
+
+  with_tool(() => {
+    write_file("arrivals", crowded)
+    expect headline("") == "1 quake from 17 arrivals, with 9 left over"
+    expect headline("--max-chance 1e-12") == "0 quakes from 17 arrivals, with 17 left over"
+  })
+}
+
+test "--margin decides how far past the stations a quake can be" with scenarios {
+  // These are as far from the quake as the usual ones, but all are at least 5 km to its east.
+  to_the_east = """
+    station,east_km,north_km,elevation_km
+    MID,7.2,0,-2.4
+    EAST,5,0,0
+    NORTH,5.4,7.2,0
+    WEST,5.4,-7.2,0
+    SOUTH,16,0,0
+    """
+  with_tool(() => {
+    write_file("stations", to_the_east)
+    expect quake_row("--margin 6") == ["0.00", "0.00", "12.00", "5", "8", "0.000"]
+
+    held = quake_row("--margin 4.5")
+    expect held[0] == "0.50" and held.last_items(2) == ["at", "edge"]
   })
 }
 
@@ -112,6 +164,43 @@ test "the options that shape a swarm" with scenarios {
     expect run_command(usual).stdout.contains("\nSwarm 1: 3 quakes in 1:05:00\n")
     expect run_command("{usual} --swarm-gap 50m").stdout.contains("\nIn no swarm: 3 quakes\n")
     expect run_command("{usual} --min-swarm 4").stdout.contains("\nIn no swarm: 3 quakes\n")
+  })
+}
+
+test "--swarm-distance decides how far apart a swarm's quakes can be" with scenarios {
+  // This one is right under the first, and 1 km deeper.
+  deeper = """
+    MID,P,2027-01-08T12:20:02.6Z
+    EAST,P,2027-01-08T12:20:02.786Z
+    NORTH,P,2027-01-08T12:20:03.162Z
+    WEST,P,2027-01-08T12:20:03.162Z
+    SOUTH,P,2027-01-08T12:20:04.123Z
+    MID,S,2027-01-08T12:20:05.2Z
+    EAST,S,2027-01-08T12:20:05.571Z
+    """
+  again = arrivals.lines()[1..].join("\n").replace("T12:00", "T12:10")
+  with_tool(() => {
+    write_file("arrivals", "{arrivals}\n{again}\n{deeper}")
+    expect run_command("{usual} --swarm-distance 1.1").stdout.contains("\nSwarm 1: 3 quakes in ")
+    expect run_command("{usual} --swarm-distance 0.9").stdout.contains("\nIn no swarm: 3 quakes\n")
+  })
+}
+
+test "--spacing decides whether the grid is fine enough to untangle two quakes" with scenarios {
+  // This quake is 4 km under NORTH, at 12:00:01.
+  second = """
+    MID,P,2027-01-08T12:00:02.970Z
+    EAST,P,2027-01-08T12:00:03.209Z
+    NORTH,P,2027-01-08T12:00:01.8Z
+    WEST,P,2027-01-08T12:00:03.668Z
+    MID,S,2027-01-08T12:00:04.940Z
+    EAST,S,2027-01-08T12:00:05.418Z
+    NORTH,S,2027-01-08T12:00:02.6Z
+    """
+  with_tool(() => {
+    write_file("arrivals", "{arrivals}\n{second}")
+    expect headline("") == "2 quakes from 16 arrivals, with 1 left over"
+    expect headline("--spacing 100") == "2 quakes from 16 arrivals, with 3 left over"
   })
 }
 
