@@ -34,6 +34,9 @@
 - An outage includes both of its ends.
 - The ground is uniform, so waves go in straight lines. Its surface is as high as the nearest station,
   and depths are below sea level, so a quake inside the cone has a negative depth.
+- A station that's offline at the time of a starting arrival doesn't shape the search from it. The
+  ground that it adds, by being higher or farther out, is searched as well, and a quake there is
+  taken only if it's better supported. `--max-depth` still has to be below it.
 - Stations that stand in one line can't tell which side of it a quake is on, and one is chosen.
 - Numbers that look like the wrong unit are refused: an elevation outside -12 to 9 km, stations over
   1,000 km apart, and a speed outside 0.01 to 20 km/s.

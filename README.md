@@ -53,6 +53,8 @@ A quake that's marked `at edge` is at the surface or the limit of the search, an
 
 A day with a quake every 5 seconds (337,000 arrivals at 10 stations) takes about 40 seconds on four
 cores. Many false detections, a fine `--spacing` or a very wide `--margin` make it much slower.
+While a station is offline, the ground around it is searched separately, which takes about 40% longer,
+or twice as long if it stands far outside the others.
 
 ## What's proved, and what's tested
 **Proved,** of the list of accepted quakes, whatever the search proposes:

@@ -3,9 +3,13 @@ import parallel
 import ./ledger { ArrivalId, Ledger, Quake, stations_of }
 import ./locate { locate }
 import ./network { Arrival }
-import ./search { best_node }
+import ./search { Scope, Trial, best_node }
 import ./support { points_for, support }
-import ./survey { Survey }
+import ./survey { Neighbors, Survey }
+
+// A node on the wide grid is only refined if it has this share of the narrow grid's best score.
+// It's under 1 because two grids' nodes miss a quake by different amounts.
+const rival_share = 0.9
 
 data Candidate { seed: ArrivalId, quake: Quake, support: Int }
 
@@ -14,10 +18,38 @@ fn is_better(one: Candidate, other: Candidate) -> Bool {
 }
 
 // Returns the quake that a seed leads to among the free arrivals, if it's good enough to accept.
+//
+// The search is first made as if the offline stations weren't listed, so that their positions can't
+// cost a quake. Their absence mustn't either, so a better quake on the ground that they add wins.
 fn propose(survey: Survey, ledger: Ledger, seed: ArrivalId) -> Candidate? {
-  if survey.network.is_glitch(ledger.arrivals[seed]) { return none }
+  arrival = ledger.arrivals[seed]
+  if survey.network.is_glitch(arrival) { return none }
   neighbors = survey.neighbors(ledger, seed)
-  trial = try best_node(survey, neighbors)
+  narrow = survey.narrow_at(arrival.time)
+  trial = best_node(narrow, neighbors)
+  inside = candidate_from(narrow, ledger, seed, neighbors, trial)
+
+  wide = survey.wide_at(arrival.time) else return inside
+  scope = Scope {
+    least: rival_share * (trial?.score else 0.0),
+    skipped: wide.grid.deep_inside(narrow.grid),
+  }
+
+  rival = candidate_from(wide, ledger, seed, neighbors, best_node(wide, neighbors, scope))
+    else return inside
+  if narrow.grid.contains(rival.quake.origin.position) { return inside }
+  if inside is some(first) and first.support >= rival.support { inside } else { rival }
+}
+
+// Returns the quake that's found by starting at a node, if it's good enough to accept.
+fn candidate_from(
+  survey: Survey,
+  ledger: Ledger,
+  seed: ArrivalId,
+  neighbors: Neighbors,
+  node: Trial?,
+) -> Candidate? {
+  trial = try node
   quake = locate(survey, ledger, neighbors, trial.position)
   heard = stations_of(ledger.arrivals, quake.picks)
   if quake.picks.size < neighbors.needed or heard.size < ledger.min_stations { return none }

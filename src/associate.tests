@@ -1,6 +1,8 @@
 import random
-import ./network { Origin, Outage, Station, distance }
-import ./volcano { at_second, by_time, noise, origin_at, random_origin, shake }
+import ./network { Origin, Outage, distance }
+import ./volcano {
+  at_second, by_time, noise, origin_at, point, random_origin, shake, with_dead_station,
+}
 
 fn quakes_in(survey: Survey, arrivals: [Arrival], min_stations: Int = 4) -> List<Quake> {
   associate(survey, by_time(arrivals), min_stations).quakes.sorted_by(quake => quake.origin.time)
@@ -68,15 +70,54 @@ test "a station that's always offline is as good as no station" (seed: u32) {
   var rng = random.new(seed)
   survey = volcano.survey()
   arrivals = jumble(edit rng, survey)
-  var with_dead = copy survey
-  dead = Station {
-    name: "DEAD",
-    position: volcano.point(0.5, 0.5, -1.0),
-    outages: [Outage { from: none, to: none }],
-  }
-
-  with_dead.network.stations.push(dead)
+  with_dead = with_dead_station(survey, point(0.5, 0.5, each(-1.0, 3.0)))
   expect quakes_in(with_dead, arrivals) == quakes_in(survey, arrivals)
+}
+
+test "wherever an offline station stands, no candidate has less support for it" (seed: u32) {
+  var rng = random.new(seed)
+  survey = volcano.survey()
+  shallow = origin_at(5.0, rng.normal(), rng.normal(), -rng.float())
+  ledger = Ledger(by_time(jumble(edit rng, survey) + shake(survey.network, shallow)), 4)
+  spread = rng.choice([1.0, 20.0]) else panic("there are two")
+  position = point(spread * rng.normal(), spread * rng.normal(), 8.0 * rng.float() - 4.0)
+  with_dead = with_dead_station(survey, position)
+  for _ in 0..8 {
+    id = rng.below(ledger.arrivals.size)
+    without = propose(survey, ledger, id) else continue
+    expect propose(with_dead, ledger, id) is some(found)
+      and (found == without or found.support > without.support)
+  }
+}
+
+test "a quake just under a summit is found while the summit's station is offline" {
+  var survey = volcano.survey()
+  survey.network.stations[0].outages.push(Outage { from: at_second(5.0), to: at_second(15.0) })
+  if each(false, true) { survey = with_dead_station(survey, point(0.1, 0.1, 1.0)) }
+
+  // That's above every station that's online.
+  origin = origin_at(10.0, 0.1, 0.1, -1.8)
+  quakes = quakes_in(survey, shake(survey.network, origin)[2..16])
+  expect quakes.size == 1 and quakes[0].picks.size == 14
+  expect is_close(quakes[0].origin, origin) and not quakes[0].is_at_edge
+}
+
+test "a quake under an outlying station is found while that's offline" {
+  survey = with_dead_station(volcano.survey(), point(14.0, 0.0, 0.0))
+
+  // The other stations' box ends 7 km east.
+  origin = origin_at(10.0, each(7.3, 9.0, 13.0), 0.5, 4.0)
+  quakes = quakes_in(survey, shake(survey.network, origin)[..16])
+  expect quakes.size == 1 and quakes[0].picks.size == 16
+  expect distance(quakes[0].origin.position, origin.position) < 0.3 and not quakes[0].is_at_edge
+}
+
+test "a borehole station doesn't lower the ground during its outage" {
+  var survey = with_dead_station(volcano.survey(), point(0.5, 0.5, 1.0))
+  survey.network.stations[8].outages = [Outage { from: at_second(5.0), to: at_second(15.0) }]
+  origin = origin_at(10.0, 0.5, 0.5, -0.5)
+  quakes = quakes_in(survey, shake(survey.network, origin)[..16])
+  expect quakes.size == 1 and is_close(quakes[0].origin, origin)
 }
 
 // Returns a few quakes in 10 seconds, with some arrivals lost or late, among false ones.

@@ -1,8 +1,12 @@
 // The box of ground that's searched, and the coarse grid of trial origins that fills it.
+import arrays
 import ./network { Point, Station }
 
 pub type Spacing = F64 where 0.01 <= it <= 1000.0, "has to be from 0.01 to 1000 km"
 pub type Extent = F64 where 0.0 <= it <= 1000.0, "has to be from 0 to 1000 km"
+
+// A node on the side of a box may be worked out to be this far outside it.
+const rounding_steps = 1e-6
 
 // A node's number along each axis: east, north and down.
 pub type Node = [Int; 3]
@@ -15,7 +19,12 @@ pub type Grid {
   high: Point,
   step: Point,
   pub readonly whole: Block,
-  landmarks: List<Point>,  // The stations' positions, which are all that's known of the terrain.
+  margin: Extent,
+  max_depth: Extent,
+  spacing: Spacing,
+  // The stations' positions are all that's known of the terrain.
+  pub readonly landmarks: List<Point>,
+  offline_landmarks: List<Point> = [],
 }
 
 // Returns a grid that reaches `margin` past the stations on each side, and from the highest station
@@ -45,7 +54,28 @@ pub fn Grid.around(
     high,
     step: size.over(as_point(last)),
     whole: Block { first: [0, 0, 0], last },
+    margin,
+    max_depth,
+    spacing,
     landmarks: stations.map(station => station.position),
+  }
+}
+
+// Returns the grid that would have been laid if only these of its stations were listed.
+pub fn Grid.for_only(self, stations: [Station]) -> Grid {
+  require stations.size > 0
+
+  Grid.around(stations, @margin, @max_depth, @spacing) else panic("it's below all of its stations")
+}
+
+// Returns the same box and nodes, under ground that the offline stations can only raise.
+pub fn Grid.with_offline(self, online: [Station], offline: [Station]) -> Grid {
+  require online.size > 0
+
+  Grid {
+    ..self,
+    landmarks: online.map(station => station.position),
+    offline_landmarks: offline.map(station => station.position),
   }
 }
 
@@ -55,6 +85,10 @@ fn step_count(length: F64, spacing: Spacing) -> Int {
 }
 
 fn as_point(node: Node) -> Point { Point { x: F64(node[0]), y: F64(node[1]), z: F64(node[2]) } }
+
+fn as_node(steps: Point) -> Node {
+  arrays.map([steps.x, steps.y, steps.z], count => count.to_int() else panic("the box is finite"))
+}
 
 // Returns the farthest that a place in the box can be from its nearest node.
 pub fn Grid.cell_radius(self) -> F64 { @step.length() / 2.0 }
@@ -69,12 +103,23 @@ pub fn Grid.half_size(self, block: Block) -> Point {
 }
 
 // The ground is taken to be as high as the station that's nearest on the map. Without it, a shallow
-// quake's mirror image in the air would fit the arrivals about as well as the quake does.
+// quake's mirror image in the air would fit the arrivals about as well as the quake does. An
+// offline station that's nearer still counts only if it's higher, so it never takes ground from a
+// quake.
 fn Grid.ground_at(self, point: Point) -> F64 {
-  nearest = @landmarks.min_by(landmark => (landmark - point).xy().length_squared())
+  nearest = @landmarks.min_by(landmark => squared_map_distance(landmark, point))
     else panic("a grid has stations")
-  nearest.z
+  var ground = nearest.z
+  for landmark in @offline_landmarks {
+    if squared_map_distance(landmark, point) <= squared_map_distance(nearest, point) {
+      ground = min(ground, landmark.z)
+    }
+  }
+
+  ground
 }
+
+fn squared_map_distance(a: Point, b: Point) -> F64 { (a - b).xy().length_squared() }
 
 pub fn Grid.is_underground(self, point: Point) -> Bool { point.z >= @ground_at(point) }
 
@@ -90,6 +135,23 @@ pub fn Grid.confine(self, point: Point) -> Point {
   Point { ..boxed, z: max(boxed.z, @ground_at(boxed)) }
 }
 
+// Returns true if the point is underground and in the box.
+pub fn Grid.contains(self, point: Point) -> Bool { @confine(point) == point }
+
+// Returns the block of nodes that are within the sides of a smaller grid's box, and well under its
+// terrain. If there are none, its `first` is past its `last`.
+pub fn Grid.deep_inside(self, inner: Grid) -> Block {
+  top = Point { ..inner.low, z: inner.below_stations() }
+  first = @steps_to(top).map(steps => (steps - rounding_steps).ceil())
+  last = @steps_to(inner.high).map(steps => (steps + rounding_steps).floor())
+  Block { first: as_node(first), last: as_node(last) }
+}
+
+// A box may have no width, and then all of its nodes are at 0 on that axis.
+fn Grid.steps_to(self, point: Point) -> Point {
+  (point - @low).over(@step).map(steps => if steps.is_nan() { 0.0 } else { steps })
+}
+
 // A quake that's located at the edge may really be beyond it.
 pub fn Grid.is_at_edge(self, point: Point) -> Bool {
   is_inside = @low.x < point.x < @high.x
@@ -101,6 +163,12 @@ pub fn Grid.is_at_edge(self, point: Point) -> Bool {
 // Returns the distance from a point to the farthest corner of the box.
 pub fn Grid.farthest_from(self, point: Point) -> F64 {
   (point - @low).abs().max((point - @high).abs()).length()
+}
+
+pub fn Block.contains(self, other: Block) -> Bool {
+  every axis in 0..3 {
+    @first[axis] <= other.first[axis] and other.last[axis] <= @last[axis]
+  }
 }
 
 // Cuts a block across its longest axis, or returns none if it's a single node.

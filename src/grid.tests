@@ -39,6 +39,28 @@ test "the ground is as high as the nearest station" {
   expect grid.confine(in_the_air).z == 2.0 and grid.is_at_edge(grid.confine(in_the_air))
 }
 
+fn station_at(x: F64, y: F64, z: F64) -> Station {
+  Station { name: "", position: Point { x, y, z } }
+}
+
+test "an offline station raises the ground where it's nearest, and never lowers it" {
+  online = [station_at(0.0, 0.0, -1.0), station_at(9.0, 0.0, 0.0)]
+  offline = [station_at(4.0, 0.0, -2.0), station_at(3.0, 0.0, 2.0), station_at(8.0, 0.0, 2.0)]
+  grid =
+    Grid.around(online[..] + offline[..], 1.0, 5.0, 1.0) else panic("that's below the stations")
+  wide = grid.with_offline(online, offline)
+  expect [1.0, 3.0, 6.0, 8.0].map(x => wide.ground_at(Point { x, y: 0.0, z: 0.0 }))
+    == [-1.0, -2.0, -2.0, 0.0]
+}
+
+test "the nodes that are deep inside a smaller grid" {
+  stations = [station_at(0.0, 0.0, -1.0), station_at(2.5, 0.0, 0.0), station_at(-3.0, 0.0, -2.0)]
+  grid = Grid.around(stations, 0.0, 5.0, 1.0) else panic("that's below the stations")
+  expect grid.whole.last == [6, 1, 7]
+  expect grid.deep_inside(grid.for_only(stations[..2]))
+    == Block { first: [4, 0, 3], last: [6, 0, 7] }
+}
+
 expect sample_grid(2.0) is none
 
 test "halving a block again and again reaches each of its nodes once" {

@@ -4,7 +4,11 @@ import ./network { Arrival, Origin }
 // A position in the ledger's list of arrivals.
 pub type ArrivalId = Size
 
-pub data Quake { origin: Origin, picks: List<ArrivalId> }
+pub data Quake {
+  origin: Origin,
+  picks: List<ArrivalId>,
+  is_at_edge: Bool = false,  // It's at the edge of the grid that it was found on.
+}
 
 pub type Refusal = arrival_taken | repeated_wave | too_few_stations
 

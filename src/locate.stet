@@ -132,5 +132,5 @@ pub fn locate(survey: Survey, ledger: Ledger, neighbors: Neighbors, node: Point)
     survey.network.residual(origin, ledger.arrivals[id]).abs() <= survey.tolerance
   })
 
-  Quake { origin, picks: picks.sorted() }
+  Quake { origin, picks: picks.sorted(), is_at_edge: survey.grid.is_at_edge(origin.position) }
 }

@@ -1,6 +1,7 @@
 // These tests run the real main on a simulated machine.
 import random
 import server/scenarios { CommandResult, run_command, write_file }
+import ./network { Point, distance }
 
 // A quake 12 km under the middle is 12, 13, 15, 15 and 20 km from these, in order.
 const stations = """
@@ -25,6 +26,8 @@ const arrivals = """
   WEST,S,2027-01-08T12:00:06Z
   MID,P,2027-01-08T12:00:07.123456Z
   """
+
+const example_stations: Str = embed "../examples/stations.csv"
 
 const usual = "stations arrivals -p 5 -s 2.5"
 
@@ -145,6 +148,30 @@ test "outages excuse the stations that missed a quake" with scenarios {
 
     write_file("outages", "station,from,to\nA,2027-01-08T11:00:00Z,2027-01-08T13:00:00Z\n")
     expect run_command("{usual} --outages outages").stdout.starts_with("1 quake ")
+  })
+}
+
+test "a dead station's position doesn't move a shallow quake" with scenarios {
+  // Both waves reach every station from east 0.5, north 0.5 and depth -1.2.
+  var rows = "station,wave,time\n"
+  for station in input.parse_stations(example_stations) {
+    km = distance(station.position, Point { x: 0.5, y: 0.5, z: -1.2 })
+    for (wave, speed) in [("P", 5.0), ("S", 2.8)] {
+      rows += "{station.name},{wave},2027-01-08T12:00:0{(km / speed).to_fixed(6)}Z\n"
+    }
+  }
+
+  options = "stations arrivals -p 5 -s 2.8 --outages outages"
+  with_tool(() => {
+    write_file("stations", example_stations)
+    write_file("arrivals", rows)
+    write_file("outages", "station,from,to\n")
+    expected = run_command(options)
+    expect expected.stdout.ends_with("  0.50      0.50     -1.20        10        20  0.000\n")
+
+    write_file("stations", "{example_stations}DEAD,{each("0.5,0.5,0", "33,0,0", "0,0,3")}\n")
+    write_file("outages", "station,from,to\nDEAD,,\n")
+    expect run_command(options) == expected
   })
 }
 

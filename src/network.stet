@@ -19,6 +19,8 @@ pub fn Station.has_outage_in(self, start: Moment, end: Moment) -> Bool {
   @outages.any(outage => (outage.from else end) <= end and start <= (outage.to else start))
 }
 
+pub fn Station.is_online_at(self, moment: Moment) -> Bool { not @has_outage_in(moment, moment) }
+
 // In kilometers per second.
 pub type Speed = F64 where 0.01 <= it <= 20.0, "has to be from 0.01 to 20 km/s"
 
@@ -39,7 +41,7 @@ pub fn seconds(count: F64) -> Duration {
 
 // An arrival from a station that was offline is a glitch, and is never used.
 pub fn Network.is_glitch(self, arrival: Arrival) -> Bool {
-  @stations[arrival.station].has_outage_in(arrival.time, arrival.time)
+  not @stations[arrival.station].is_online_at(arrival.time)
 }
 
 // Returns the seconds that a wave takes to go one kilometer.

@@ -47,7 +47,7 @@ fn quake_table(survey: Survey, ledger: Ledger, quakes: [Quake], members: [Size])
       "{quake.picks.size}",
       fixed(rms_residual(survey, ledger, quake), 3),
     ]
-    if survey.grid.is_at_edge(position) { row.push("at edge") }
+    if quake.is_at_edge { row.push("at edge") }
     rows.push(row)
   }
 

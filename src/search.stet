@@ -58,8 +58,19 @@ fn score_bound(survey: Survey, neighbors: Neighbors, block: Block) -> F64 {
   if matched < neighbors.needed { 0.0 } else { score }
 }
 
-fn improve(survey: Survey, neighbors: Neighbors, block: Block, bound: F64, edit best: Trial?) {
-  if bound <= (best?.score else 0.0) { return }
+// The nodes to try are those that score more than `least`, and aren't in `skipped`.
+pub data Scope { least: F64 = 0.0, skipped: Block? = none }
+
+fn improve(
+  survey: Survey,
+  neighbors: Neighbors,
+  scope: Scope,
+  block: Block,
+  bound: F64,
+  edit best: Trial?,
+) {
+  if bound <= (best?.score else scope.least) { return }
+  if scope.skipped is some(skipped) and skipped.contains(block) { return }
   (lower, upper) = block.halves() else {
     position = survey.grid.center(block)
     if survey.grid.is_underground(position) { best = Trial { position, score: bound } }
@@ -70,18 +81,18 @@ fn improve(survey: Survey, neighbors: Neighbors, block: Block, bound: F64, edit 
   lower_bound = score_bound(survey, neighbors, lower)
   upper_bound = score_bound(survey, neighbors, upper)
   if lower_bound >= upper_bound {
-    improve(survey, neighbors, lower, lower_bound, edit best)
-    improve(survey, neighbors, upper, upper_bound, edit best)
+    improve(survey, neighbors, scope, lower, lower_bound, edit best)
+    improve(survey, neighbors, scope, upper, upper_bound, edit best)
   } else {
-    improve(survey, neighbors, upper, upper_bound, edit best)
-    improve(survey, neighbors, lower, lower_bound, edit best)
+    improve(survey, neighbors, scope, upper, upper_bound, edit best)
+    improve(survey, neighbors, scope, lower, lower_bound, edit best)
   }
 }
 
-// Returns none if no node matches enough arrivals.
-pub fn best_node(survey: Survey, neighbors: Neighbors) -> Trial? {
+// Returns none if no node in the scope matches enough arrivals.
+pub fn best_node(survey: Survey, neighbors: Neighbors, scope: Scope = Scope {}) -> Trial? {
   var best: Trial? = none
   whole = survey.grid.whole
-  improve(survey, neighbors, whole, score_bound(survey, neighbors, whole), edit best)
+  improve(survey, neighbors, scope, whole, score_bound(survey, neighbors, whole), edit best)
   best
 }

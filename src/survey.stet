@@ -14,6 +14,22 @@ pub data Survey {
   max_chance: Probability,  // How likely it may be that unrelated arrivals would fit as well.
 }
 
+// Returns the survey with the grid that it would have if the stations that are offline at this
+// moment weren't listed. Some station has to be online.
+pub fn Survey.narrow_at(self, moment: Moment) -> Survey {
+  online = @network.stations.filter(station => station.is_online_at(moment))
+  Survey { ..self, grid: @grid.for_only(online) }
+}
+
+// Returns the survey with a grid that also has the ground around the stations that are offline at
+// this moment, or none if there aren't any. Some station has to be online.
+pub fn Survey.wide_at(self, moment: Moment) -> Survey? {
+  offline = @network.stations.filter(station => not station.is_online_at(moment))
+  if offline.is_empty() { return none }
+  online = @network.stations.filter(station => station.is_online_at(moment))
+  Survey { ..self, grid: @grid.with_offline(online, offline) }
+}
+
 // Returns the seconds by which an arrival may miss a trial origin on the grid. That's more than the
 // tolerance, because a quake lies between the nodes, which shifts both this wave and the seed's.
 pub fn Survey.coarse_window(self, seed_wave: Wave, wave: Wave) -> F64 {
@@ -23,8 +39,8 @@ pub fn Survey.coarse_window(self, seed_wave: Wave, wave: Wave) -> F64 {
 
 // No two arrivals that are farther apart than this can be from one quake.
 pub fn Survey.reach(self) -> Duration {
-  farthest = @network.stations.map(station => @grid.farthest_from(station.position)).max()
-    else panic("a network has stations")
+  farthest = @grid.landmarks.map(landmark => @grid.farthest_from(landmark)).max()
+    else panic("a grid has stations")
   seconds(farthest * @network.slowness(:slow) + 2.0 * @coarse_window(:slow, :slow))
 }
 
@@ -53,7 +69,7 @@ pub data Neighbors {
   needed: Int,  // The fewest of them that make a quake, which is more where they're crowded.
 }
 
-// The ledger's arrivals have to be in order of time.
+// The ledger's arrivals have to be in order of time, and the seed can't be a glitch.
 pub fn Survey.neighbors(self, ledger: Ledger, seed_id: ArrivalId) -> Neighbors {
   require seed_id < ledger.arrivals.size, ledger.is_free(seed_id)
 
@@ -70,7 +86,7 @@ pub fn Survey.neighbors(self, ledger: Ledger, seed_id: ArrivalId) -> Neighbors {
     by_channel.get_or_insert((arrival.station, arrival.wave), []).push(onset)
   }
 
-  channels = by_channel.map(((station, wave), onsets) => Channel {
+  var channels = by_channel.map(((station, wave), onsets) => Channel {
     station,
     wave,
     position: @network.stations[station].position,
@@ -78,16 +94,20 @@ pub fn Survey.neighbors(self, ledger: Ledger, seed_id: ArrivalId) -> Neighbors {
     onsets,
   })
 
+  // An offline station can lengthen the reach, which mustn't change the order of any sum.
+  channels.sort_by_int(channel => 2 * channel.station + Int(channel.wave))
+
   Neighbors {
     seed_time: seed.time,
     seed_wave: seed.wave,
     seed_position: @network.stations[seed.station].position,
-    needed: @arrivals_needed(seed, channels, reach),
+    needed: @narrow_at(seed.time).arrivals_needed(seed, channels),
     channels,
   }
 }
 
-fn Survey.arrivals_needed(self, seed: Arrival, channels: [Channel], reach: Duration) -> Int {
+fn Survey.arrivals_needed(self, seed: Arrival, channels: [Channel]) -> Int {
+  reach = @reach()
   var strays = List<F64>(), total_km = 0.0
   for channel in channels {
     if channel.station == seed.station and channel.wave == seed.wave { continue }
@@ -96,8 +116,11 @@ fn Survey.arrivals_needed(self, seed: Arrival, channels: [Channel], reach: Durat
     station = @network.stations[channel.station]
     if station.has_outage_in(seed.time - reach, seed.time + reach) { continue }
 
+    count = channel.onsets.count(onset => onset.offset.abs() <= reach.float_seconds())
+    if count == 0 { continue }
+
     // One of a channel's arrivals may be the quake's own.
-    strays.push(stray_chance(channel.onsets.size - 1, reach * 2, @tolerance))
+    strays.push(stray_chance(count - 1, reach * 2, @tolerance))
     total_km += @network.distance_to(seed.station, station.position)
   }
 

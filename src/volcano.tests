@@ -1,7 +1,7 @@
 // A made-up volcano for the other tests. It works out travel times without the program's help.
 import random
 import ./grid { Grid, Spacing }
-import ./network { Arrival, Network, Origin, Point, Station, Wave }
+import ./network { Arrival, Network, Origin, Outage, Point, Station, Wave }
 import ./survey { Survey }
 
 pub fn point(x: F64, y: F64, z: F64) -> Point { Point { x, y, z } }
@@ -30,6 +30,19 @@ pub fn survey(spacing: Spacing = 1.0) -> Survey {
   grid = Grid.around(stations, 2.0, 10.0, spacing) else panic("that's below the stations")
   network = Network { stations, fast_speed: 5.0, slow_speed: 2.8 }
   Survey { network, grid, tolerance: 150ms, min_arrivals: 6, max_chance: 0.001 }
+}
+
+// Adds a station that's always offline, and lays the grid again, as the command would.
+pub fn with_dead_station(usual: Survey, position: Point) -> Survey {
+  var network = copy usual.network
+  network.stations.push(Station {
+    name: "DEAD",
+    position,
+    outages: [Outage { from: none, to: none }],
+  })
+
+  grid = Grid.around(network.stations, 2.0, 10.0, 1.0) else panic("that's below the stations")
+  Survey { ..usual, network, grid }
 }
 
 pub fn travel_seconds(network: Network, from: Point, station: Size, wave: Wave) -> F64 {
