@@ -2,16 +2,26 @@
 import parallel
 import ./ledger { ArrivalId, Ledger, Quake, stations_of }
 import ./locate { locate }
-import ./network { Arrival }
+import ./network { Arrival, was_recorded }
 import ./search { Scope, Trial, best_node }
 import ./support { points_for, support }
-import ./survey { Neighbors, Survey }
+import ./survey { Neighbors, Survey, are_recorded, is_on_time }
 
 // A node on the wide grid is only refined if it has this share of the narrow grid's best score.
 // It's under 1 because two grids' nodes miss a quake by different amounts.
 const rival_share = 0.9
 
 data Candidate { seed: ArrivalId, quake: Quake, support: Int }
+
+// The rules for a quake that the ledger doesn't know of. It has enough arrivals, each came when its
+// wave was due, and none came from a station that was offline.
+pub spec fn is_sound(survey: Survey, arrivals: [Arrival], quake: Quake) -> Bool {
+  quake.picks.size >= survey.min_arrivals and every id in quake.picks {
+    id < arrivals.size
+      and is_on_time(survey, quake.origin, arrivals[id])
+      and was_recorded(survey.network, arrivals[id])
+  }
+}
 
 fn is_better(one: Candidate, other: Candidate) -> Bool {
   (-one.support, one.seed) < (-other.support, other.seed)
@@ -22,6 +32,8 @@ fn is_better(one: Candidate, other: Candidate) -> Bool {
 // The search is first made as if the offline stations weren't listed, so that their positions can't
 // cost a quake. Their absence mustn't either, so a better quake on the ground that they add wins.
 fn propose(survey: Survey, ledger: Ledger, seed: ArrivalId) -> Candidate? {
+  claim if result is some(candidate) { is_sound(survey, ledger.arrivals, candidate.quake) }
+
   arrival = ledger.arrivals[seed]
   if survey.network.is_glitch(arrival) { return none }
   neighbors = survey.neighbors(ledger, seed)
@@ -49,6 +61,12 @@ fn candidate_from(
   neighbors: Neighbors,
   node: Trial?,
 ) -> Candidate? {
+  claim if result is some(candidate)
+      and neighbors.needed >= survey.min_arrivals
+      and are_recorded(survey.network, ledger.arrivals, neighbors.channels) {
+    is_sound(survey, ledger.arrivals, candidate.quake)
+  }
+
   trial = try node
   quake = locate(survey, ledger, neighbors, trial.position)
   heard = stations_of(ledger.arrivals, quake.picks)
@@ -64,9 +82,16 @@ fn candidate_from(
 
 // Proposes a quake from each seed, and accepts them in order of support.
 fn run_round(survey: Survey, edit ledger: Ledger, seeds: [ArrivalId]) {
+  proved require every quake in ledger.quakes { is_sound(survey, ledger.arrivals, quake) }
+  claim ledger.arrivals == old ledger.arrivals and ledger.min_stations == old ledger.min_stations
+  claim every quake in ledger.quakes { is_sound(survey, ledger.arrivals, quake) }
+
   proposals = parallel.map(seeds, seed => propose(survey, ledger, seed))
   var queue = Heap.of(proposals.filter_map(proposal => proposal), is_better)
   while queue.pop(is_better) is some(candidate) {
+    invariant every quake in ledger.quakes { is_sound(survey, ledger.arrivals, quake) }
+    invariant every waiting in queue.items() { is_sound(survey, ledger.arrivals, waiting.quake) }
+
     if candidate.quake.picks.all(id => ledger.is_free(id)) {
       ledger.accept(candidate.quake) catch reason { panic("a candidate breaks a rule: {reason}") }
     } else if ledger.is_free(candidate.seed)
@@ -79,6 +104,8 @@ fn run_round(survey: Survey, edit ledger: Ledger, seeds: [ArrivalId]) {
 
 pub fn associate(survey: Survey, take arrivals: List<Arrival>, min_stations: Int) -> Ledger {
   require min_stations >= 1, arrivals.map(arrival => arrival.time).is_sorted()
+  claim result.arrivals == old arrivals and result.min_stations == min_stations
+  claim every quake in result.quakes { is_sound(survey, result.arrivals, quake) }
 
   // A seed that led nowhere may lead to a quake once the arrivals that misled it are gone, so the
   // leftovers are tried again until they give nothing new.

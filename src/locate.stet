@@ -1,7 +1,7 @@
 // Moves a trial origin off the coarse grid, to where it best fits the arrivals.
 import ./ledger { Ledger, Quake }
-import ./network { Origin, Point, distance, seconds }
-import ./survey { Channel, Neighbors, Survey }
+import ./network { Origin, Point, distance, seconds, was_recorded }
+import ./survey { Channel, Neighbors, Survey, are_recorded, is_on_time }
 
 // The window narrows by this much in each step, so that another quake's arrivals drop out
 // gradually.
@@ -124,6 +124,14 @@ fn Estimate.fit(self, survey: Survey, neighbors: Neighbors) -> F64 {
 // Returns the quake that's found by starting at a node. From each channel, it has the arrival
 // that's nearest to when its wave is due, if that's within the tolerance.
 pub fn locate(survey: Survey, ledger: Ledger, neighbors: Neighbors, node: Point) -> Quake {
+  claim every id in result.picks {
+    id < ledger.arrivals.size and is_on_time(survey, result.origin, ledger.arrivals[id])
+  }
+
+  claim if are_recorded(survey.network, ledger.arrivals, neighbors.channels) {
+    every id in result.picks { was_recorded(survey.network, ledger.arrivals[id]) }
+  }
+
   estimate = best_estimate(survey, neighbors, node)
   time = neighbors.seed_time + seconds(estimate.start)
   origin = Origin { position: estimate.position, time }

@@ -14,6 +14,13 @@ pub data Outage { from: Moment?, to: Moment? }
 
 pub data Station { name: Text, position: Point, outages: List<Outage> = [] }
 
+pub spec fn is_offline_at(station: Station, moment: Moment) -> Bool {
+  any outage in station.outages {
+    (if outage.from is some(from) { from <= moment })
+      and (if outage.to is some(to) { moment <= to })
+  }
+}
+
 // Returns true if the station was offline at any moment from `start` to `end`.
 pub fn Station.has_outage_in(self, start: Moment, end: Moment) -> Bool {
   @outages.any(outage => (outage.from else end) <= end and start <= (outage.to else start))
@@ -39,8 +46,16 @@ pub fn seconds(count: F64) -> Duration {
   Duration.from_float_seconds(count) else panic("positions and speeds are finite")
 }
 
+// The arrival's station was online when it came.
+pub spec fn was_recorded(network: Network, arrival: Arrival) -> Bool {
+  arrival.station < network.stations.size
+    and not is_offline_at(network.stations[arrival.station], arrival.time)
+}
+
 // An arrival from a station that was offline is a glitch, and is never used.
 pub fn Network.is_glitch(self, arrival: Arrival) -> Bool {
+  claim result == not was_recorded(self, arrival)
+
   not @stations[arrival.station].is_online_at(arrival.time)
 }
 

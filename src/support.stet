@@ -1,6 +1,6 @@
 // Weighs a candidate: its arrivals count for it, and stations that should have heard it and didn't
 // count against it.
-import ./network { Network, Origin, Station, Wave }
+import ./network { Network, Origin, Wave, is_offline_at }
 
 // What an arrival that's exactly on time adds to a candidate's support.
 const arrival_points = 1000
@@ -14,13 +14,6 @@ pub fn points_for(residual: Duration, tolerance: Duration) -> Int {
   claim 0 <= result <= arrival_points
 
   arrival_points - arrival_points * residual.micros().pow(2) / tolerance.micros().pow(2)
-}
-
-spec fn is_offline_at(station: Station, moment: Moment) -> Bool {
-  any outage in station.outages {
-    (if outage.from is some(from) { from <= moment })
-      and (if outage.to is some(to) { moment <= to })
-  }
 }
 
 // A station is excused if it was offline at any moment when either wave might have come.

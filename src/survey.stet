@@ -2,7 +2,7 @@
 import ./chance { Probability, arrivals_to_stand_out, pattern_count, stray_chance }
 import ./grid { Grid }
 import ./ledger { ArrivalId, Ledger }
-import ./network { Arrival, Network, Point, Wave, seconds }
+import ./network { Arrival, Network, Origin, Point, Wave, seconds, was_recorded }
 
 pub type Tolerance = Duration where 1ms <= it <= 60s, "has to be from 1ms to 60s"
 
@@ -12,6 +12,13 @@ pub data Survey {
   tolerance: Tolerance,  // How early or late an arrival may be for its quake.
   min_arrivals: Int,
   max_chance: Probability,  // How likely it may be that unrelated arrivals would fit as well.
+}
+
+// The arrival came within the tolerance of when a quake's wave was due.
+pub spec fn is_on_time(survey: Survey, origin: Origin, arrival: Arrival) -> Bool {
+  arrival.station < survey.network.stations.size
+    and (arrival.time - survey.network.due(origin, arrival.station, arrival.wave)).abs()
+      <= survey.tolerance
 }
 
 // Returns the survey with the grid that it would have if the stations that are offline at this
@@ -52,11 +59,21 @@ pub data Channel { station: Size, wave: Wave, position: Point, slowness: F64, on
   where onsets.size > 0
 
 pub fn Channel.nearest(self, offset: F64) -> Onset {
+  claim any onset in @onsets { onset.id == result.id }
+
   after = @onsets.partition_point(onset => onset.offset < offset)
   if after == 0 { return @onsets[0] }
   earlier = @onsets[after - 1]
   later = @onsets.get(after) else return earlier
   if offset - earlier.offset <= later.offset - offset { earlier } else { later }
+}
+
+pub spec fn are_recorded(network: Network, arrivals: [Arrival], channels: [Channel]) -> Bool {
+  every channel in channels {
+    every onset in channel.onsets {
+      onset.id < arrivals.size and was_recorded(network, arrivals[onset.id])
+    }
+  }
 }
 
 // The seed is the arrival that a search starts from, and its neighbors are the free arrivals that
@@ -72,6 +89,8 @@ pub data Neighbors {
 // The ledger's arrivals have to be in order of time, and the seed can't be a glitch.
 pub fn Survey.neighbors(self, ledger: Ledger, seed_id: ArrivalId) -> Neighbors {
   require seed_id < ledger.arrivals.size, ledger.is_free(seed_id)
+  claim are_recorded(@network, ledger.arrivals, result.channels)
+  claim result.needed >= @min_arrivals
 
   seed = ledger.arrivals[seed_id]
   reach = @reach()
@@ -80,6 +99,12 @@ pub fn Survey.neighbors(self, ledger: Ledger, seed_id: ArrivalId) -> Neighbors {
 
   var by_channel = Map<(Size, Wave), List<Onset>>()
   for id in first..end {
+    invariant every _, onsets in by_channel {
+      every onset in onsets {
+        onset.id < ledger.arrivals.size and was_recorded(@network, ledger.arrivals[onset.id])
+      }
+    }
+
     arrival = ledger.arrivals[id]
     if not ledger.is_free(id) or @network.is_glitch(arrival) { continue }
     onset = Onset { id, offset: (arrival.time - seed.time).float_seconds() }
@@ -94,6 +119,8 @@ pub fn Survey.neighbors(self, ledger: Ledger, seed_id: ArrivalId) -> Neighbors {
     onsets,
   })
 
+  prove are_recorded(@network, ledger.arrivals, channels)
+
   // An offline station can lengthen the reach, which mustn't change the order of any sum.
   channels.sort_by_int(channel => 2 * channel.station + Int(channel.wave))
 
@@ -107,6 +134,8 @@ pub fn Survey.neighbors(self, ledger: Ledger, seed_id: ArrivalId) -> Neighbors {
 }
 
 fn Survey.arrivals_needed(self, seed: Arrival, channels: [Channel]) -> Int {
+  claim result >= @min_arrivals
+
   reach = @reach()
   var strays = List<F64>(), total_km = 0.0
   for channel in channels {
