@@ -105,6 +105,7 @@ fn run_round(survey: Survey, edit ledger: Ledger, seeds: [ArrivalId]) {
 pub fn associate(survey: Survey, take arrivals: List<Arrival>, min_stations: Int) -> Ledger {
   require min_stations >= 1, arrivals.map(arrival => arrival.time).is_sorted()
   claim result.arrivals == old arrivals and result.min_stations == min_stations
+  claim result.quakes.map(quake => quake.origin.time).is_sorted()
   claim every quake in result.quakes { is_sound(survey, result.arrivals, quake) }
 
   // A seed that led nowhere may lead to a quake once the arrivals that misled it are gone, so the
@@ -113,6 +114,6 @@ pub fn associate(survey: Survey, take arrivals: List<Arrival>, min_stations: Int
   loop {
     found = ledger.quakes.size
     run_round(survey, edit ledger, ledger.leftovers())
-    if ledger.quakes.size == found { return ledger }
+    if ledger.quakes.size == found { return ledger.in_order_of_time() }
   }
 }

@@ -5,7 +5,7 @@ import ./volcano {
 }
 
 fn quakes_in(survey: Survey, arrivals: [Arrival], min_stations: Int = 4) -> List<Quake> {
-  associate(survey, by_time(arrivals), min_stations).quakes.sorted_by(quake => quake.origin.time)
+  associate(survey, by_time(arrivals), min_stations).quakes
 }
 
 fn is_close(found: Origin, real: Origin) -> Bool {

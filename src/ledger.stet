@@ -130,3 +130,20 @@ pub fn Ledger.accept(edit self, take quake: Quake) {
   for id in quake.picks { @owners[id] = @quakes.size }
   @quakes.push(quake)
 }
+
+// Returns the same ledger, with its quakes in order of their origin times.
+pub fn Ledger.in_order_of_time(self) -> Ledger {
+  claim result.arrivals == @arrivals and result.min_stations == @min_stations
+  claim is_permutation(result.quakes, @quakes)
+  claim result.quakes.map(quake => quake.origin.time).is_sorted()
+
+  var ordered = Ledger(@arrivals, @min_stations)
+  quakes = @quakes.sorted_by(quake => quake.origin.time)
+  for done, quake in quakes {
+    invariant identical(ordered.quakes, quakes[..done])
+
+    ordered.accept(quake) catch reason { panic("it was accepted before: {reason}") }
+  }
+
+  ordered
+}

@@ -1,18 +1,12 @@
-// Words the results. Quakes are numbered from 1, in order of their origin times.
+// Words the results. Quakes are numbered from 1, in the ledger's order, which is by time.
 import csv
 import time
 import unicode
 import ./drift { Drift, Shift, fit_drift }
-import ./ledger { Ledger, Quake, stations_of }
+import ./ledger { ArrivalId, Ledger, Quake, stations_of }
 import ./network { Origin, Point }
 import ./survey { Survey }
 import ./swarms { Linking, group }
-
-fn in_order_of_time(ledger: Ledger) -> List<Quake> {
-  claim is_permutation(result, ledger.quakes)
-
-  ledger.quakes.sorted_by(quake => quake.origin.time)
-}
 
 // A small negative number would otherwise print as -0.00.
 fn fixed(number: F64, places: u8) -> Text {
@@ -97,7 +91,7 @@ fn headline(survey: Survey, ledger: Ledger) -> Text {
 }
 
 pub fn catalog(survey: Survey, ledger: Ledger, linking: Linking) -> Text {
-  quakes = in_order_of_time(ledger)
+  quakes = ledger.quakes
   grouping = group(quakes.map(quake => quake.origin), linking)
   var text = headline(survey, ledger)
   for index, members in grouping.swarms {
@@ -114,30 +108,56 @@ pub fn catalog(survey: Survey, ledger: Ledger, linking: Linking) -> Text {
   text
 }
 
-// Returns CSV with a row for each arrival. A leftover has no quake and no residual.
+const assignment_columns: List<Text> = ["station", "wave", "time", "quake", "residual_s"]
+
+// A leftover has no quake and no residual.
+fn assignment_row(survey: Survey, ledger: Ledger, id: ArrivalId) -> List<Text> {
+  require id < ledger.arrivals.size
+  spec given = ledger.arrivals[id]
+  claim result.size == 5
+  claim result[0] == survey.network.stations[given.station].name
+    and result[1] == given.wave.letter
+    and result[2] == time.format(given.time)
+  claim every index, quake in ledger.quakes {
+    if quake.picks.has(id) { result[3] == "{index + 1}" }
+  }
+
+  claim if every quake in ledger.quakes { not quake.picks.has(id) } { result[3] == "" }
+
+  arrival = ledger.arrivals[id]
+  station = survey.network.stations[arrival.station]
+  var row: List<Text> = [station.name, arrival.wave.letter, time.format(arrival.time), "", ""]
+  if ledger.owners[id] is some(index) {
+    residual = survey.network.residual(ledger.quakes[index].origin, arrival)
+    row[3] = "{index + 1}"
+    row[4] = fixed(residual.float_seconds(), 3)
+  }
+
+  row
+}
+
+spec fn csv_line(cells: [Text]) -> [u8] { csv.format_row(cells, cells.size, ',') + "\n" }
+
+// Returns CSV with a row for each arrival.
 pub fn assignments(survey: Survey, ledger: Ledger) -> Text {
-  quakes = in_order_of_time(ledger)
-  var owners: List<Size?> = List.filled(ledger.arrivals.size, none)
-  for index, quake in quakes {
-    for id in quake.picks { owners[id] = index }
+  // The text is the header, each arrival's row once and in order, and nothing else.
+  claim if every id in 0..ledger.arrivals.size { assignment_row(survey, ledger, id) returns _ } {
+    result
+      == csv_line(assignment_columns) + range_list(0, ledger.arrivals.size)
+        .flat_map(id => csv_line(assignment_row(survey, ledger, id)))
   }
 
   var writer = csv.Writer.for_programs(',', line_ending: :lf)
-  writer.write_row(["station", "wave", "time", "quake", "residual_s"])
-  for id, arrival in ledger.arrivals {
-    writer.write_cell(survey.network.stations[arrival.station].name)
-    writer.write_cell(arrival.wave.letter)
-    writer.write_cell(time.format(arrival.time))
-    if owners[id] is some(index) {
-      residual = survey.network.residual(quakes[index].origin, arrival)
-      writer.write_cell("{index + 1}")
-      writer.write_cell(fixed(residual.float_seconds(), 3))
-    } else {
-      writer.write_cell("")
-      writer.write_cell("")
-    }
+  writer.write_row(assignment_columns)
+  for id in 0..ledger.arrivals.size {
+    invariant writer.pending_text()
+      == csv_line(assignment_columns)
+        + range_list(0, id).flat_map(done => csv_line(assignment_row(survey, ledger, done)))
+    invariant not writer.escapes_formulas()
+      and writer.separator_byte() == ','
+      and writer.row_ending() == :lf
 
-    writer.end_row()
+    writer.write_row(assignment_row(survey, ledger, id))
   }
 
   writer.take_text()
