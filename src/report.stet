@@ -23,28 +23,45 @@ fn rms_residual(survey: Survey, ledger: Ledger, quake: Quake) -> F64 {
   (squares / F64(quake.picks.size)).sqrt()
 }
 
-// Returns a table of the quakes at these positions in `quakes`.
-fn quake_table(survey: Survey, ledger: Ledger, quakes: [Quake], members: [Size]) -> Text {
-  var rows: List<List<Text>> = [
-    ["quake", "origin time", "east km", "north km", "depth km", "stations", "arrivals", "rms s"],
+// `index` is the quake's position in the ledger.
+fn quake_row(survey: Survey, ledger: Ledger, index: Size) -> List<Text> {
+  require index < ledger.quakes.size
+  spec listed = ledger.quakes[index]
+  claim result.size >= 8
+    and result[0] == "{index + 1}"
+    and result[1] == time.format_ms(listed.origin.time)
+  claim result[5] == "{stations_of(ledger.arrivals, listed.picks).size}"
+    and result[6] == "{listed.picks.size}"
+
+  quake = ledger.quakes[index]
+  position = quake.origin.position
+  var row: List<Text> = [
+    "{index + 1}",
+    time.format_ms(quake.origin.time),
+    fixed(position.x, 2),
+    fixed(position.y, 2),
+    fixed(position.z, 2),
+    "{stations_of(ledger.arrivals, quake.picks).size}",
+    "{quake.picks.size}",
+    fixed(rms_residual(survey, ledger, quake), 3),
   ]
-  for member in members {
-    quake = quakes[member]
-    position = quake.origin.position
-    var row: List<Text> = [
-      "{member + 1}",
-      time.format_ms(quake.origin.time),
-      fixed(position.x, 2),
-      fixed(position.y, 2),
-      fixed(position.z, 2),
-      "{stations_of(ledger.arrivals, quake.picks).size}",
-      "{quake.picks.size}",
-      fixed(rms_residual(survey, ledger, quake), 3),
-    ]
-    if quake.is_at_edge { row.push("at edge") }
-    rows.push(row)
+  if quake.is_at_edge { row.push("at edge") }
+  row
+}
+
+// Returns a table of the quakes at these positions in the ledger.
+fn quake_table(survey: Survey, ledger: Ledger, members: [Size]) -> Text {
+  claim before unicode.format_table(rows, _) {
+    rows.size == 1 + members.size
+      and every i, member in members { rows[i + 1] == quake_row(survey, ledger, member) }
   }
 
+  claim last unicode.format_table returned text and result == text
+
+  header: List<Text> = [
+    "quake", "origin time", "east km", "north km", "depth km", "stations", "arrivals", "rms s",
+  ]
+  rows = [header] + members.map(member => quake_row(survey, ledger, member))
   unicode.format_table(rows, [:right, :left, :right, :right, :right, :right, :right, :right])
 }
 
@@ -90,21 +107,53 @@ fn headline(survey: Survey, ledger: Ledger) -> Text {
     + "with {ledger.leftovers().size.with_commas()} left over{note}\n"
 }
 
-pub fn catalog(survey: Survey, ledger: Ledger, linking: Linking) -> Text {
-  quakes = ledger.quakes
-  grouping = group(quakes.map(quake => quake.origin), linking)
-  var text = headline(survey, ledger)
-  for index, members in grouping.swarms {
-    origins = members.map(member => quakes[member].origin)
-    text += "\nSwarm {index + 1}: {swarm_summary(origins)}\n"
-    text += quake_table(survey, ledger, quakes, members)
+// A part of the catalog. Its members are positions in the ledger.
+data Section { heading: Text, members: List<Size> }
+
+fn sections(ledger: Ledger, linking: Linking) -> List<Section> {
+  // Each quake is in the catalog once.
+  claim every index in 0..ledger.quakes.size {
+    result.sum(section => section.members.count(member => member == index)) == 1
+  }
+
+  grouping = group(ledger.quakes.map(quake => quake.origin), linking)
+  var parts = List<Section>()
+  for number, members in grouping.swarms {
+    invariant every index in 0..ledger.quakes.size {
+      parts.sum(section => section.members.count(member => member == index))
+        == grouping.swarms[..number].sum(swarm => swarm.count(member => member == index))
+    }
+
+    origins = members.map(member => ledger.quakes[member].origin)
+    parts.push(Section { heading: "Swarm {number + 1}: {swarm_summary(origins)}", members })
   }
 
   if not grouping.isolated.is_empty() {
-    text += "\nIn no swarm: {grouping.isolated.size.with_noun("quake", "quakes")}\n"
-    text += quake_table(survey, ledger, quakes, grouping.isolated)
+    heading = "In no swarm: {grouping.isolated.size.with_noun("quake", "quakes")}"
+    parts.push(Section { heading, members: grouping.isolated })
   }
 
+  parts
+}
+
+fn section_text(survey: Survey, ledger: Ledger, section: Section) -> Text {
+  claim result.ends_with(quake_table(survey, ledger, section.members))
+
+  "\n{section.heading}\n{quake_table(survey, ledger, section.members)}"
+}
+
+pub fn catalog(survey: Survey, ledger: Ledger, linking: Linking) -> Text {
+  // The text is the headline, each section once and in order, and nothing else.
+  claim if sections(ledger, linking) returns all {
+    if every section in all { section_text(survey, ledger, section) returns _ } {
+      result
+        == headline(survey, ledger).bytes
+          + all.flat_map(section => section_text(survey, ledger, section).bytes)
+    }
+  }
+
+  var text = headline(survey, ledger)
+  for section in sections(ledger, linking) { text += section_text(survey, ledger, section) }
   text
 }
 

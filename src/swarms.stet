@@ -8,8 +8,16 @@ pub data Linking { distance_km: F64, gap: Duration, min_quakes: Int }
 // A quake is named by its position in the list of origins.
 pub data Grouping { swarms: List<List<Size>>, isolated: List<Size> }
 
+// How many times a quake is listed, whether in a swarm or not.
+pub spec fn Grouping.count_of(self, quake: Int) -> Int {
+  @swarms.sum(swarm => swarm.count(member => member == quake))
+    + @isolated.count(member => member == quake)
+}
+
 // Returns a label for each quake, which is the same for those that a chain joins.
 fn chain_labels(origins: [Origin], linking: Linking) -> List<Size> {
+  claim result.size == origins.size
+
   var chains = graph.UnionFind.new()
   for later, origin in origins {
     for earlier in reverse 0..later {
@@ -26,12 +34,25 @@ fn chain_labels(origins: [Origin], linking: Linking) -> List<Size> {
 // Swarms come in the order that they began, and every list is in order of time.
 pub fn group(origins: [Origin], linking: Linking) -> Grouping {
   require origins.map(origin => origin.time).is_sorted()
+  claim every quake in 0..origins.size { result.count_of(quake) == 1 }
+  claim every swarm in result.swarms { swarm.size >= linking.min_quakes }
 
   var chains = Map<Size, List<Size>>()
-  for quake, label in chain_labels(origins, linking) { chains.get_or_insert(label, []).push(quake) }
+  for quake, label in chain_labels(origins, linking) {
+    invariant every other in 0..origins.size {
+      chains.values().sum(chain => chain.count(member => member == other)) == Int(other < quake)
+    }
+
+    chains.get_or_insert(label, []).push(quake)
+  }
 
   var grouping = Grouping { swarms: [], isolated: [] }
-  for _, chain in chains {
+  lists = chains.values()
+  for done, chain in lists {
+    invariant every quake in 0..origins.size {
+      grouping.count_of(quake) == lists[..done].sum(list => list.count(member => member == quake))
+    }
+
     if chain.size >= linking.min_quakes {
       grouping.swarms.push(chain)
     } else {
