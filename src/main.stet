@@ -59,6 +59,18 @@ fn load<T: Owned>(path: Path?, name: Str, parse: fn(Str) -> T fails input.BadInp
 }
 
 fn load_survey(options: Options) -> Survey {
+  claim if succeeds {
+    result.tolerance == options.tolerance
+      and result.min_arrivals == options.min_arrivals
+      and result.max_chance == options.max_chance
+      and result.network.fast_speed == options.p_speed
+      and result.network.slow_speed == options.s_speed
+  }
+
+  claim before Grid.around(_, margin, max_depth, spacing) {
+    margin == options.margin and max_depth == options.max_depth and spacing == options.spacing
+  }
+
   var stations = load(options.stations.path(), options.stations.text(), input.parse_stations)
   if options.outages is some(file) {
     load(file.path(), file.text(), text => input.add_outages(text, edit stations))
@@ -77,6 +89,32 @@ fn load_survey(options: Options) -> Survey {
 }
 
 fn run(options: Options) -> Text {
+  // The search gets what was read, and the options that were given.
+  claim before associate(survey, arrivals, min_stations) {
+    (last load_survey(given) returned loaded
+        and identical(given, options)
+        and identical(survey, loaded))
+      and (last input.parse_arrivals returned parsed and arrivals == parsed)
+      and min_stations == options.min_stations
+  }
+
+  // The output is the report that was asked for, of the ledger that the search returned.
+  claim if succeeds and options.assignments {
+    last load_survey returned survey
+      and last associate returned ledger
+      and result == report.assignments(survey, ledger)
+  }
+
+  claim if succeeds and not options.assignments {
+    last load_survey returned survey
+      and last associate returned ledger
+      and result == report.catalog(survey, ledger, Linking {
+        distance_km: options.swarm_distance,
+        gap: options.swarm_gap,
+        min_quakes: options.min_swarm,
+      })
+  }
+
   survey = load_survey(options)
   arrivals = load(options.arrivals.path(), options.arrivals.text(), text => {
     input.parse_arrivals(text, survey.network.stations)
@@ -98,6 +136,13 @@ fn report_error(exit_code: u8, message: Str) -> u8 {
 }
 
 fn main() -> u8 {
+  // All that's printed is what `run` returned for the command line's options.
+  claim before run(given) {
+    last cli.read<Options> returned options and identical(given, options)
+  }
+
+  claim if result == 0 and run called { last run returned output and io.printed() == output.bytes }
+
   options = cli.read<Options>("quakeswarm") catch e { return cli.report(e) }
   output = run(options) catch e { return report_error(2, e.message) }
   io.with_stdout(add => add(output)) catch e {
