@@ -86,9 +86,29 @@ pub fn parse_arrivals(text: Str, stations: [Station]) -> List<Arrival> {
     arrivals.push(Arrival { station, wave: parse_wave(row.wave), time: parse_time(row.time) })
   })
 
+  sorted_without_repeats(arrivals)
+}
+
+spec fn comes_before(a: Arrival, b: Arrival) -> Bool {
+  (a.time, a.station, Int(a.wave)) < (b.time, b.station, Int(b.wave))
+}
+
+fn sorted_without_repeats(take arrivals: List<Arrival>) -> List<Arrival> {
+  // No arrival is lost or made up, and none is there twice.
+  claim every arrival: Arrival { result.has(arrival) == (old arrivals).has(arrival) }
+  claim every later in 0..result.size {
+    every earlier in 0..later { comes_before(result[earlier], result[later]) }
+  }
+
   arrivals.sort_by(arrival => (arrival.time, arrival.station, Int(arrival.wave)))
   arrivals.dedup()
   arrivals
+}
+
+// The search gets the same list, however the rows were ordered or repeated.
+pub proof fn row_order_is_ignored(one: List<Arrival>, other: List<Arrival>) {
+  require every arrival: Arrival { one.has(arrival) == other.has(arrival) }
+  claim sorted_without_repeats(one) == sorted_without_repeats(other)
 }
 
 pub fn add_outages(text: Str, edit stations: [Station]) {

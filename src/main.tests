@@ -240,13 +240,22 @@ fn shuffled(edit rng: random.Rng, text: Str) -> Text {
 test "the order of the rows has no effect" (seed: u8) with scenarios {
   // Two of the detections are equally far from when the wave is due, so a tie has to be broken.
   tied = "{arrivals}\nNORTH,S,2027-01-08T12:00:05.95Z\nNORTH,S,2027-01-08T12:00:06.05Z"
+  outages = """
+    station,from,to
+    MID,2027-01-08T12:00:07Z,
+    MID,,2027-01-08T11:00:00Z
+    SOUTH,2027-01-08T12:00:05Z,
+    """
   with_tool(() => {
     var rng = random.new(seed)
+    options = "{usual} --outages outages {each("", "--assignments")}"
     write_file("arrivals", tied)
-    expected = run_command("{usual} --assignments")
+    write_file("outages", outages)
+    expected = run_command(options)
     write_file("stations", shuffled(edit rng, stations))
     write_file("arrivals", shuffled(edit rng, tied))
-    expect expected.exit_code == 0 and run_command("{usual} --assignments") == expected
+    write_file("outages", shuffled(edit rng, outages))
+    expect expected.exit_code == 0 and run_command(options) == expected
   })
 }
 
