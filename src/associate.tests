@@ -46,6 +46,23 @@ test "an arrival that two quakes could have goes to the better supported" {
   expect is_close(quakes[0].origin, strong) and is_close(quakes[1].origin, weak)
 }
 
+test "a candidate that loses an arrival competes again in the same round" {
+  survey = volcano.survey()
+  strong = shake(survey.network, origin_at(10.0, 0.0, 0.0, 6.0))
+  faint = shake(survey.network, origin_at(10.8, 0.0, 0.0, 2.0))[1..10]
+  var ledger = Ledger(by_time(strong + faint), 4)
+  run_round(survey, edit ledger, ledger.leftovers())
+  expect ledger.quakes.map(quake => quake.picks.size) == [16, 9]
+}
+
+test "more support wins, and then the earlier seed" {
+  quake = Quake { origin: origin_at(0.0, 0.0, 0.0, 1.0), picks: [] }
+  earlier = Candidate { seed: 1, quake, support: 500 }
+  later = Candidate { ..earlier, seed: 2 }
+  expect is_better(earlier, later) and not is_better(later, earlier)
+  expect is_better(Candidate { ..later, support: 501 }, earlier)
+}
+
 test "a quake needs enough stations, and enough arrivals" {
   survey = volcano.survey()
   arrivals = shake(survey.network, origin_at(10.0, 0.2, 0.3, 3.0))
@@ -110,6 +127,13 @@ test "a quake under an outlying station is found while that's offline" {
   quakes = quakes_in(survey, shake(survey.network, origin)[..16])
   expect quakes.size == 1 and quakes[0].picks.size == 16
   expect distance(quakes[0].origin.position, origin.position) < 0.3 and not quakes[0].is_at_edge
+}
+
+test "every arrival leads to a quake that's just past the online stations' box" {
+  survey = with_dead_station(volcano.survey(), point(13.5, 0.0, 0.0))
+  origin = origin_at(10.0, 7.1, 1.0, 4.0)
+  ledger = Ledger(by_time(shake(survey.network, origin)[..16]), 4)
+  expect propose(survey, ledger, each(0..16)) is some(candidate) and not candidate.quake.is_at_edge
 }
 
 test "a borehole station doesn't lower the ground during its outage" {

@@ -30,6 +30,12 @@ test "a point outside the box is moved to its edge" {
   expect moved == Point { x: 1.0, y: 1.0, z: 5.0 } and grid.is_at_edge(moved)
 }
 
+test "each side of the box is an edge" {
+  grid = sample_grid(5.0) else panic("that's below the stations")
+  (x, y) = each((-1.0, 3.0), (4.0, 3.0), (1.0, 0.0), (1.0, 6.0))
+  expect grid.is_at_edge(Point { x, y, z: 3.0 })
+}
+
 test "the ground is as high as the nearest station" {
   grid = sample_grid(5.0) else panic("that's below the stations")
   expect grid.is_underground(Point { x: 0.0, y: 4.0, z: 1.5 })

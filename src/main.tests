@@ -90,6 +90,39 @@ test "each arrival's quake" with scenarios {
   })
 }
 
+test "a residual is how late an arrival is" with scenarios {
+  with_tool(() => {
+    write_file(
+      "arrivals",
+      arrivals.replace("WEST,P,2027-01-08T12:00:03Z", "WEST,P,2027-01-08T12:00:03.1Z"),
+    )
+    expect run_command("{usual} --assignments").stdout
+      .contains("\nWEST,P,2027-01-08T12:00:03.100Z,1,0.072\n")
+
+    // The others are -14, -8, -21, -16, 4, 15 and -25 ms.
+    expect quake_row("")[5] == "0.030"
+  })
+}
+
+test "the defaults are those in NOTES.md" with scenarios {
+  defaults = [
+    ("--tolerance", "150ms"),
+    ("--min-stations", "4"),
+    ("--min-arrivals", "6"),
+    ("--max-chance", "0.001"),
+    ("--swarm-distance", "2"),
+    ("--swarm-gap", "3600s"),
+    ("--min-swarm", "3"),
+  ]
+  with_tool(() => {
+    help = run_command("--help").stdout
+    for (option, value) in defaults {
+      expect help.cut_text(option).1 is some(rest)
+        and rest.cut(')').0.ends_with("({value} by default")
+    }
+  })
+}
+
 test "--tolerance decides whether a late arrival is taken" with scenarios {
   with_tool(() => {
     write_file("arrivals", "{arrivals}\nNORTH,S,2027-01-08T12:00:06.1Z")

@@ -24,6 +24,12 @@ test "stations beyond the farthest that heard a quake don't count against it" {
   expect support_with([0, 1, 2, 3], []) == 8000
 }
 
+test "a silent station that's as far as the farthest that heard it doesn't count against it" {
+  var network = volcano.survey().network
+  network.stations[7].position = network.stations[3].position
+  expect support(network, 150ms, under_summit(), Set.of([0, 1, 2, 3]), 8000) == 8000
+}
+
 test "nearer stations that were silent count against it, and too many refuse it" {
   expect support_with([0, 2, 3, 4], []) == 7000
   expect support_with([0, 3, 4, 5], []) == 6000
