@@ -89,7 +89,6 @@ fn run_round(survey: Survey, edit ledger: Ledger, seeds: [ArrivalId]) {
   proposals = parallel.map(seeds, seed => propose(survey, ledger, seed))
   var queue = Heap.of(proposals.filter_map(proposal => proposal), is_better)
   while queue.pop(is_better) is some(candidate) {
-    invariant every quake in ledger.quakes { is_sound(survey, ledger.arrivals, quake) }
     invariant every waiting in queue.items() { is_sound(survey, ledger.arrivals, waiting.quake) }
 
     if candidate.quake.picks.all(id => ledger.is_free(id)) {

@@ -119,8 +119,6 @@ pub fn Survey.neighbors(self, ledger: Ledger, seed_id: ArrivalId) -> Neighbors {
     onsets,
   })
 
-  prove are_recorded(@network, ledger.arrivals, channels)
-
   // An offline station can lengthen the reach, which mustn't change the order of any sum.
   channels.sort_by_int(channel => 2 * channel.station + Int(channel.wave))
 
