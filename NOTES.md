@@ -4,6 +4,9 @@
 - **Does an outage lower the number of stations that a quake needs?** SPEC.md says both that too
   few stations refuse a quake and that an offline station never counts against one. Here the
   minimum stays as it is, so with too much of the network down, nothing is accepted.
+- **Is the ground around an offline station still searched?** Here it is, even if the station never
+  works, since an outage mustn't cost the quakes under it. So listing one can add a quake out there,
+  real or not, and that quake competes for arrivals like any other.
 - **Does each arrival say which wave it is?** Here it has to be marked P (fast) or S (slow), and
   the mark is believed.
 - **What if a station reports an arrival while it's listed as offline?** Here the outage is believed,
@@ -15,25 +18,27 @@
 1. No arrival is used for two quakes.
 2. No quake has two P arrivals, or two S arrivals, from one station.
 3. No quake is accepted with too few stations. A station that gave both waves counts once.
-4. A station that was offline never counts against a candidate.
+4. A station that was offline never counts against a candidate, by its silence or by where it stands.
 5. Nothing goes missing: each arrival is in a quake or is left over, and each quake is in the
    catalog once.
-6. Every arrival in a quake came when that quake's wave was due, within the tolerance.
+6. Every arrival in a quake came when that quake's wave was due, within the tolerance, and while its
+   station was online.
 7. The order of the rows in my files doesn't change the catalog.
 
 ## Other rules
 - By default a quake needs 4 stations and 6 arrivals, each within 150 ms of when it's due.
 - It needs more arrivals where they're crowded, so that strays would do as well for only about one
   starting arrival in 1,000 (`--max-chance`). Crowding is averaged over the time that a slow wave
-  takes to cross the search box, before and after, so a shorter burst of noise is underrated.
+  takes to cross the online stations' box, before and after, so a shorter burst of noise is underrated.
 - A candidate is refused if more stations were silent than half of those that heard it.
 - Between candidates with equal support, the one that was found from the earlier arrival wins. An
   accepted quake never gives an arrival back.
 - Rows with the same station, wave and time are one arrival. Rows that differ at all are two, so a
   detector that triggers twice at most stations gives two quakes.
 - An outage includes both of its ends.
-- The ground is uniform, so waves go in straight lines. Its surface is as high as the nearest station,
-  and depths are below sea level, so a quake inside the cone has a negative depth.
+- The ground is uniform, so waves go in straight lines. Its surface is as high as the nearest station
+  that's online, or a nearer one that's offline and higher. So a working borehole station lowers it.
+  Depths are below sea level, so a quake inside the cone has a negative depth.
 - A station that's offline at the time of a starting arrival doesn't shape the search from it. The
   ground that it adds, by being higher or farther out, is searched as well, and a quake there is
   taken only if it's better supported. `--max-depth` still has to be below it.

@@ -65,11 +65,35 @@ or twice as long if it stands far outside the others.
 These hold because each quake is checked as it's added to the list. That the search only offers
 quakes that pass is tested, and the run would stop if it didn't.
 
-**Also proved:** a station that was offline when either wave was due, give or take the tolerance,
-isn't counted as silent, so it can't lower a candidate's support. Working out when a wave is due is
-only tested, and so is that an offline station doesn't raise the number of arrivals a quake needs.
+**Proved,** of the search:
+- It answers for the arrivals that it was given, with the minimum of stations that it was given.
+- Every quake has at least `--min-arrivals` arrivals, each within the tolerance of when it was due.
+- No quake has an arrival that came while its station was offline.
+- A station that was offline when either wave was due, give or take the tolerance, isn't counted as
+  silent when a candidate's support is added up.
 
-**Only tested:** reading the files, the grid search (against trying every node), locations, that
-arrivals are within the tolerance, that row order has no effect, swarms, drift and what's printed.
+Working out when a wave is due is only tested, and those proofs rely on it. A search that found
+nothing would satisfy them too, so that quakes are found is only tested.
+
+**Proved,** of the command:
+- Sorting the arrivals that were read loses none, keeps one of each repeat, and gives the same list
+  whatever their order.
+- The options reach the search and the grouping as they were given, and a run that succeeds prints
+  the report of that search and nothing else.
+- `--assignments` has each arrival once, with the number of the quake that has it, or a blank if none
+  does.
+- The catalog's tables are given each quake once, with that same number, its time, and its counts of
+  stations and arrivals. Quakes are numbered in order of time. Laying out a table is only tested.
+
+The proofs say nothing of a run that panics.
+
+**Only tested:**
+- Reading the files, and that the order of the stations' and outages' rows has no effect.
+- The grid search (against trying every node), locations, and which of two candidates wins.
+- That listing an offline station, wherever it stands, leaves each starting arrival with the same
+  candidate or a better supported one, and doesn't raise the number of arrivals that a quake needs.
+- That the quakes under a summit or an outlying station are still found while it's offline.
+- Which quakes make a swarm, its drift, the printed positions and residuals, and the first line.
+
 On made-up swarms with a quake every 2 to 20 seconds, the tests require that at least 95% of the
 quakes are found, and that at most 4% of those printed are false. It hasn't been tried on real data.
