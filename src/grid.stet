@@ -1,5 +1,4 @@
 // The box of ground that's searched, and the coarse grid of trial origins that fills it.
-import arrays
 import ./network { Point, Station }
 
 pub type Spacing = F64 where 0.01 <= it <= 1000.0, "has to be from 0.01 to 1000 km"
@@ -79,16 +78,13 @@ pub fn Grid.with_offline(self, online: [Station], offline: [Station]) -> Grid {
   }
 }
 
-fn step_count(length: F64, spacing: Spacing) -> Int {
-  steps = (length / spacing).ceil().to_int() else panic("the box is finite")
-  max(steps, 1)
-}
+fn step_count(length: F64, spacing: Spacing) -> Int { max(as_int((length / spacing).ceil()), 1) }
 
 fn as_point(node: Node) -> Point { Point { x: F64(node[0]), y: F64(node[1]), z: F64(node[2]) } }
 
-fn as_node(steps: Point) -> Node {
-  arrays.map([steps.x, steps.y, steps.z], count => count.to_int() else panic("the box is finite"))
-}
+fn as_node(steps: Point) -> Node { [as_int(steps.x), as_int(steps.y), as_int(steps.z)] }
+
+fn as_int(steps: F64) -> Int { steps.to_int() else panic("the box is finite") }
 
 // Returns the farthest that a place in the box can be from its nearest node.
 pub fn Grid.cell_radius(self) -> F64 { @step.length() / 2.0 }
