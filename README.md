@@ -78,8 +78,8 @@ nothing would satisfy them too, so that quakes are found is only tested.
 **Proved,** of the command:
 - Sorting the arrivals that were read loses none, keeps one of each repeat, and gives the same list
   whatever their order.
-- The options reach the search and the grouping as they were given, and a run that succeeds prints
-  the report of that search and nothing else.
+- The speeds, the tolerance, the minimums, `--max-chance` and the swarm options are passed on as they
+  were given, and a run that succeeds prints the report of that search and nothing else.
 - `--assignments` has each arrival once, with the number of the quake that has it, or a blank if none
   does.
 - The catalog's tables are given each quake once, with that same number, its time, and its counts of
@@ -89,9 +89,11 @@ The proofs say nothing of a run that panics.
 
 **Only tested:**
 - Reading the files, and that the order of the stations' and outages' rows has no effect.
+- That `--outages`, `--spacing`, `--margin` and `--max-depth` take effect, and the defaults.
 - The grid search (against trying every node), locations, and which of two candidates wins.
-- That listing an offline station, wherever it stands, leaves each starting arrival with the same
-  candidate or a better supported one, and doesn't raise the number of arrivals that a quake needs.
+- That listing a dead station, wherever it stands, leaves each starting arrival with the same
+  candidate or a better supported one.
+- That an offline station doesn't raise the number of arrivals that a quake needs.
 - That the quakes under a summit or an outlying station are still found while it's offline.
 - Which quakes make a swarm, its drift, the printed positions and residuals, and the first line.
 
