@@ -83,6 +83,15 @@ test "a quake that the nearest stations missed is believed only if they were off
   expect quakes_in(survey, far_only).size == 1
 }
 
+test "one more arrival, at the farthest station, doesn't cost a small quake" {
+  survey = volcano.survey()
+  origin = origin_at(10.0, 0.2, 0.3, 3.0)
+  arrivals = shake(survey.network, origin)
+  quakes = quakes_in(survey, arrivals[..8] + arrivals[14..15])
+  expect quakes.size == 1
+  expect quakes[0].picks.size == 8 and is_close(quakes[0].origin, origin)
+}
+
 test "a station that's always offline is as good as no station" (seed: u32) {
   var rng = random.new(seed)
   survey = volcano.survey()
