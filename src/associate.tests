@@ -92,6 +92,28 @@ test "one more arrival, at the farthest station, doesn't cost a small quake" {
   expect quakes[0].picks.size == 8 and is_close(quakes[0].origin, origin)
 }
 
+test "a quake that fades out is found, whatever strays the farther stations have" (seed: u32) {
+  var rng = random.new(seed)
+  survey = volcano.survey()
+  origin = random_origin(edit rng, 10.0)
+  nearest_first = shake(survey.network, origin)
+    .sorted_by(arrival => survey.network.distance_to(arrival.station, origin.position))
+  heard = 2 * (4 + rng.below(2))
+
+  // Each stray is near enough to when a wave was due to be taken for it, or nearly so.
+  var arrivals = copy nearest_first[..heard]
+  for _ in 0..1 + rng.below(3) {
+    missed = rng.choice(nearest_first[heard..]) else panic("some stations are left")
+    arrivals.push(Arrival { ..missed, time: missed.time + 1ms * (rng.below(600) - 300) })
+  }
+
+  // Strays that fit can pull a quake aside, so all that's asked is that it's mostly the real one.
+  ledger = associate(survey, by_time(arrivals), 4)
+  expect ledger.quakes.size == 1
+  picks = ledger.quakes[0].picks
+  expect 2 * picks.count(id => nearest_first[..heard].has(ledger.arrivals[id])) > picks.size
+}
+
 test "a station that's always offline is as good as no station" (seed: u32) {
   var rng = random.new(seed)
   survey = volcano.survey()

@@ -46,15 +46,19 @@ def swarm(rng, count, span, start, end, scatter=0.3):
     ]
 
 
-def record(rng, quakes, false_count, span, outages=()):
-    """Writes the input files, and returns each arrival's true quake, or None for a false one."""
+def record(rng, quakes, false_count, span, outages=(), fading=False):
+    """Writes the input files, and returns each arrival's true quake, or None for a false one.
+    A quake that fades reaches only the nearest 5 to 7 stations, and they miss nothing."""
     truth = {}
     for index, quake in enumerate(quakes):
-        for station in STATIONS:
+        reached = list(STATIONS)
+        if fading:
+            reached = sorted(reached, key=lambda name: due(quake, name, "P"))[:rng.randint(5, 7)]
+        for station in reached:
             for wave, chance, error in (("P", 0.9, 0.02), ("S", 0.75, 0.04)):
                 time = rng.gauss(due(quake, station, wave), error)
                 is_offline = any(name == station and a <= time <= b for name, a, b in outages)
-                if rng.random() < chance and not is_offline:
+                if (fading or rng.random() < chance) and not is_offline:
                     truth[station, wave, stamp(time)] = index
     for _ in range(false_count):
         truth[rng.choice(list(STATIONS)), rng.choice("PS"), stamp(rng.random() * span)] = None
