@@ -30,7 +30,8 @@
 - It needs more arrivals where they're crowded, so that strays would do as well for only about one
   starting arrival in 1,000 (`--max-chance`). Crowding is averaged over the time that a slow wave
   takes to cross the online stations' box, before and after, so a shorter burst of noise is underrated.
-- A candidate is refused if more stations were silent than half of those that heard it.
+- A candidate is refused if more stations were silent than half of those that heard it. It's then
+  tried again without the farthest that heard it, whose arrivals may be strays, and are left over.
 - Between candidates with equal support, the one that was found from the earlier arrival wins. An
   accepted quake never gives an arrival back.
 - Rows with the same station, wave and time are one arrival. Rows that differ at all are two, so a

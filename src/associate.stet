@@ -4,7 +4,7 @@ import ./ledger { ArrivalId, Ledger, Quake, stations_of }
 import ./locate { locate }
 import ./network { Arrival, was_recorded }
 import ./search { Scope, Trial, best_node }
-import ./support { points_for, support }
+import ./support { is_in_earshot, points_for, support }
 import ./survey { Neighbors, Survey, are_recorded, is_on_time }
 
 // A node on the wide grid is only refined if it has this share of the narrow grid's best score.
@@ -68,16 +68,26 @@ fn candidate_from(
   }
 
   trial = try node
-  quake = locate(survey, ledger, neighbors, trial.position)
-  heard = stations_of(ledger.arrivals, quake.picks)
-  if quake.picks.size < neighbors.needed or heard.size < ledger.min_stations { return none }
+  var nearby = neighbors
+  loop {
+    quake = locate(survey, ledger, nearby, trial.position)
+    heard = stations_of(ledger.arrivals, quake.picks)
+    if quake.picks.size < neighbors.needed or heard.size < ledger.min_stations { return none }
 
-  points = quake.picks.sum(id => {
-    points_for(survey.network.residual(quake.origin, ledger.arrivals[id]), survey.tolerance)
-  })
+    points = quake.picks.sum(id => {
+      points_for(survey.network.residual(quake.origin, ledger.arrivals[id]), survey.tolerance)
+    })
 
-  total = try support(survey.network, survey.tolerance, quake.origin, heard, points)
-  Candidate { seed, quake, support: total }
+    if support(survey.network, survey.tolerance, quake.origin, heard, points) is some(total) {
+      return Candidate { seed, quake, support: total }
+    }
+
+    // Too many stations were silent, but perhaps only because a far one had a stray arrival. So
+    // it's tried again as a smaller quake, which faded before it got there.
+    nearby.channels.retain(
+      channel => is_in_earshot(survey.network, quake.origin, heard, channel.station)
+    )
+  }
 }
 
 // Proposes a quake from each seed, and accepts them in order of support.

@@ -26,7 +26,7 @@ fn was_offline(network: Network, tolerance: Duration, origin: Origin, station: S
 
 // A small quake fades with distance, so a station should only have heard one that a station farther
 // away did.
-fn is_in_earshot(network: Network, origin: Origin, heard: Set<Size>, station: Size) -> Bool {
+pub fn is_in_earshot(network: Network, origin: Origin, heard: Set<Size>, station: Size) -> Bool {
   distance = network.distance_to(station, origin.position)
   heard.any(other => distance < network.distance_to(other, origin.position))
 }
