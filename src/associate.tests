@@ -261,6 +261,23 @@ test "stations that chatter and then go offline don't raise the bar for a quake"
     .any(quake => is_close(quake.origin, origin_at(10.0, 0.4, 0.7, 3.0)))
 }
 
+test "a quake isn't lost by saying that a distant, silent station was offline" {
+  offline = with_dead_station(volcano.survey(), point(30.0, 0.0, 0.0))
+  var silent = copy offline
+  silent.network.stations[8].outages = []
+
+  // The channels that heard the quake chatter a little before it.
+  real = shake(offline.network, origin_at(10.0, 0.4, 0.7, 3.0))[1..7]
+  var arrivals = copy real
+  for i in 0..each(3..10) {
+    for arrival in real {
+      arrivals.push(Arrival { ..arrival, time: at_second(6.0 + 0.01 * F64(i)) })
+    }
+  }
+
+  expect quakes_in(offline, arrivals).size == quakes_in(silent, arrivals).size
+}
+
 test "what a station reports while it's offline is left over" {
   var survey = volcano.survey()
   survey.network.stations[2].outages.push(Outage { from: none, to: none })
