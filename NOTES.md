@@ -28,8 +28,9 @@
 ## Other rules
 - By default a quake needs 4 stations and 6 arrivals, each within 150 ms of when it's due.
 - It needs more arrivals where they're crowded, so that strays would do as well for only about one
-  starting arrival in 1,000 (`--max-chance`). Crowding is averaged over the time that a slow wave
-  takes to cross the online stations' box, before and after, so a shorter burst of noise is underrated.
+  starting arrival in 1,000 (`--max-chance`). A station's crowding is averaged before and after the
+  starting arrival, over the time that a slow wave takes to go across and down the ground that's
+  searched around their two stations. That's about 13 seconds for the example.
 - A candidate is refused if more stations were silent than half of those that heard it. It's then
   tried again without the farthest that heard it, whose arrivals may be strays, and are left over.
 - Between candidates with equal support, the one that was found from the earlier arrival wins. An

@@ -161,6 +161,11 @@ pub fn Grid.farthest_from(self, point: Point) -> F64 {
   (point - @low).abs().max((point - @high).abs()).length()
 }
 
+// Returns the width plus the height of the ground that's searched around just these two stations.
+pub fn Grid.extent_around(self, one: Point, other: Point) -> F64 {
+  (one - other).xy().length() + 2.0 * @margin + @max_depth - min(one.z, other.z)
+}
+
 pub fn Block.contains(self, other: Block) -> Bool {
   every axis in 0..3 {
     @first[axis] <= other.first[axis] and other.last[axis] <= @last[axis]

@@ -78,3 +78,8 @@ test "halving a block again and again reaches each of its nodes once" {
     every axis in 0..3 { 0 <= node[axis] <= last[axis] }
   }
 }
+
+test "the extent around two stations is their distance, both margins and the height" {
+  grid = sample_grid(5.0) else panic("that's below the stations")
+  expect grid.extent_around(grid.landmarks[0], grid.landmarks[1]) == 5.0 + 2.0 + 4.0
+}

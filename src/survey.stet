@@ -51,6 +51,13 @@ pub fn Survey.reach(self) -> Duration {
   seconds(farthest * @network.slowness(:slow) + 2.0 * @coarse_window(:slow, :slow))
 }
 
+// Returns how long before and after a seed a station's crowding is averaged. It doesn't depend on
+// any third station, so it can't matter which of those are listed or online.
+fn Survey.crowding_span(self, seed: Arrival, station: Point) -> Duration {
+  seed_station = @network.stations[seed.station].position
+  seconds(@grid.extent_around(seed_station, station) * @network.slowness(:slow)) + @tolerance
+}
+
 // An arrival, with its time in seconds after the seed's.
 pub data Onset { id: ArrivalId, offset: F64 }
 
@@ -93,7 +100,8 @@ pub fn Survey.neighbors(self, ledger: Ledger, seed_id: ArrivalId) -> Neighbors {
   claim result.needed >= @min_arrivals
 
   seed = ledger.arrivals[seed_id]
-  reach = @reach()
+  var reach = @reach()
+  for station in @network.stations { reach = max(reach, @crowding_span(seed, station.position)) }
   first = ledger.arrivals.partition_point(arrival => arrival.time < seed.time - reach)
   end = ledger.arrivals.partition_point(arrival => arrival.time <= seed.time + reach)
 
@@ -126,7 +134,7 @@ pub fn Survey.neighbors(self, ledger: Ledger, seed_id: ArrivalId) -> Neighbors {
     seed_time: seed.time,
     seed_wave: seed.wave,
     seed_position: @network.stations[seed.station].position,
-    needed: @narrow_at(seed.time).arrivals_needed(seed, channels),
+    needed: @arrivals_needed(seed, channels),
     channels,
   }
 }
@@ -134,20 +142,20 @@ pub fn Survey.neighbors(self, ledger: Ledger, seed_id: ArrivalId) -> Neighbors {
 fn Survey.arrivals_needed(self, seed: Arrival, channels: [Channel]) -> Int {
   claim result >= @min_arrivals
 
-  reach = @reach()
   var strays = List<F64>(), total_km = 0.0
   for channel in channels {
     if channel.station == seed.station and channel.wave == seed.wave { continue }
 
     // A station that may have been offline for this quake mustn't raise the bar for it.
     station = @network.stations[channel.station]
-    if station.has_outage_in(seed.time - reach, seed.time + reach) { continue }
+    span = @crowding_span(seed, station.position)
+    if station.has_outage_in(seed.time - span, seed.time + span) { continue }
 
-    count = channel.onsets.count(onset => onset.offset.abs() <= reach.float_seconds())
+    count = channel.onsets.count(onset => onset.offset.abs() <= span.float_seconds())
     if count == 0 { continue }
 
     // One of a channel's arrivals may be the quake's own.
-    strays.push(stray_chance(count - 1, reach * 2, @tolerance))
+    strays.push(stray_chance(count - 1, span * 2, @tolerance))
     total_km += @network.distance_to(seed.station, station.position)
   }
 
