@@ -218,6 +218,15 @@ test "a storm of false detections gives no quake, unless chance is allowed" {
   expect not quakes_in(Survey { ..survey, max_chance: 1.0 }, storm).is_empty()
 }
 
+test "a storm still gives no quake if the stations drop out for a moment" {
+  var rng = random.new(1), survey = volcano.survey()
+  for edit station in survey.network.stations {
+    station.outages.push(Outage { from: at_second(20.0), to: at_second(20.5) })
+  }
+
+  expect quakes_in(survey, noise(edit rng, 150, 40.0)).is_empty()
+}
+
 test "a faint quake that's lost among others is found in the leftovers" {
   survey = volcano.survey()
   faint = shake(survey.network, origin_at(12.0, 1.0, 0.5, 2.0))[..8]
