@@ -227,6 +227,31 @@ test "a storm still gives no quake if the stations drop out for a moment" {
   expect quakes_in(survey, noise(edit rng, 150, 40.0)).is_empty()
 }
 
+test "outages that none of a candidate's waves fell in don't lower the bar for it" (seed: u32) {
+  var rng = random.new(seed), patchy = volcano.survey()
+  for edit station in patchy.network.stations {
+    for _ in 0..rng.below(3) {
+      from = at_second(20.0 * rng.float())
+      station.outages.push(Outage { from, to: from + 1ms * rng.below(200) })
+    }
+  }
+
+  usual = volcano.survey()
+  arrivals = jumble(edit rng, usual) + noise(edit rng, 60, 15.0)
+  ledger = Ledger(by_time(arrivals.filter(arrival => not patchy.network.is_glitch(arrival))), 4)
+  for _ in 0..8 {
+    id = rng.below(ledger.arrivals.size)
+    candidate = propose(patchy, ledger, id) else continue
+    was_missed = shake(usual.network, candidate.quake.origin).any(wave => {
+      patchy.network.stations[wave.station].has_outage_in(wave.time - 151ms, wave.time + 151ms)
+    })
+
+    if not was_missed {
+      expect candidate.quake.picks.size >= usual.neighbors(ledger, id).needed
+    }
+  }
+}
+
 test "a faint quake that's lost among others is found in the leftovers" {
   survey = volcano.survey()
   faint = shake(survey.network, origin_at(12.0, 1.0, 0.5, 2.0))[..8]
