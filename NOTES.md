@@ -30,7 +30,8 @@
 - It needs more arrivals where they're crowded, so that strays would do as well for only about one
   starting arrival in 1,000 (`--max-chance`). A station's crowding is averaged before and after the
   starting arrival, over the time that a slow wave takes to go across and down the ground that's
-  searched around their two stations. That's about 13 seconds for the example.
+  searched around their two stations. That's about 13 seconds for the example. A station's
+  crowding is left out if it was offline when the quake's wave was due, and gave nothing.
 - A candidate is refused if more stations were silent than half of those that heard it. It's then
   tried again without the farthest that heard it, whose arrivals may be strays, and are left over.
 - Between candidates with equal support, the one that was found from the earlier arrival wins. An

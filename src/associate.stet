@@ -62,7 +62,6 @@ fn candidate_from(
   node: Trial?,
 ) -> Candidate? {
   claim if result is some(candidate)
-      and neighbors.needed >= survey.min_arrivals
       and are_recorded(survey.network, ledger.arrivals, neighbors.channels) {
     is_sound(survey, ledger.arrivals, candidate.quake)
   }
@@ -72,7 +71,8 @@ fn candidate_from(
   loop {
     quake = locate(survey, ledger, nearby, trial.position)
     heard = stations_of(ledger.arrivals, quake.picks)
-    if quake.picks.size < neighbors.needed or heard.size < ledger.min_stations { return none }
+    if heard.size < ledger.min_stations { return none }
+    if not survey.is_enough(ledger.arrivals[seed], neighbors, quake) { return none }
 
     points = quake.picks.sum(id => {
       points_for(survey.network.residual(quake.origin, ledger.arrivals[id]), survey.tolerance)

@@ -1,7 +1,7 @@
 // What the search is given besides the arrivals, and the view that it takes of those.
 import ./chance { Probability, arrivals_to_stand_out, pattern_count, stray_chance }
 import ./grid { Grid }
-import ./ledger { ArrivalId, Ledger }
+import ./ledger { ArrivalId, Ledger, Quake }
 import ./network { Arrival, Network, Origin, Point, Wave, seconds, was_recorded }
 
 pub type Tolerance = Duration where 1ms <= it <= 60s, "has to be from 1ms to 60s"
@@ -90,7 +90,7 @@ pub data Neighbors {
   seed_wave: Wave,
   seed_position: Point,
   channels: List<Channel>,
-  needed: Int,  // The fewest of them that make a quake, which is more where they're crowded.
+  needed: Int,  // No quake can do with fewer of them, though `is_enough` may ask for more.
 }
 
 // The ledger's arrivals have to be in order of time, and the seed can't be a glitch.
@@ -130,33 +130,60 @@ pub fn Survey.neighbors(self, ledger: Ledger, seed_id: ArrivalId) -> Neighbors {
   // An offline station can lengthen the reach, which mustn't change the order of any sum.
   channels.sort_by_int(channel => 2 * channel.station + Int(channel.wave))
 
+  // Until there's a quake, it isn't known which outages will excuse a channel, so all of them do.
+  needed = @arrivals_needed(seed, channels, channel => {
+    span = @crowding_span(seed, channel.position)
+    @network.stations[channel.station].has_outage_in(seed.time - span, seed.time + span)
+  })
+
   Neighbors {
     seed_time: seed.time,
     seed_wave: seed.wave,
     seed_position: @network.stations[seed.station].position,
-    needed: @arrivals_needed(seed, channels),
+    needed,
     channels,
   }
 }
 
-fn Survey.arrivals_needed(self, seed: Arrival, channels: [Channel]) -> Int {
+// Returns true if a quake has too many arrivals for its seed's neighbors to have given by chance.
+pub fn Survey.is_enough(self, seed: Arrival, neighbors: Neighbors, quake: Quake) -> Bool {
+  claim if result { quake.picks.size >= @min_arrivals }
+
+  // A channel is excused if it gave the quake nothing, and was offline when it might have.
+  quake.picks.size >= @arrivals_needed(seed, neighbors.channels, channel => {
+    due = @network.due(quake.origin, channel.station, channel.wave)
+    @network.stations[channel.station].has_outage_in(due - @tolerance, due + @tolerance)
+      and not channel.onsets.any(onset => quake.picks.has(onset.id))
+  })
+}
+
+// Returns the fewest arrivals that make a quake, which is more where the channels are crowded.
+// Excusing a channel never raises it.
+fn Survey.arrivals_needed(
+  self,
+  seed: Arrival,
+  channels: [Channel],
+  is_excused: fn(Channel) -> Bool,
+) -> Int {
   claim result >= @min_arrivals
 
   var strays = List<F64>(), total_km = 0.0
   for channel in channels {
     if channel.station == seed.station and channel.wave == seed.wave { continue }
 
-    // A station that may have been offline for this quake mustn't raise the bar for it.
-    station = @network.stations[channel.station]
-    span = @crowding_span(seed, station.position)
-    if station.has_outage_in(seed.time - span, seed.time + span) { continue }
-
+    span = @crowding_span(seed, channel.position)
     count = channel.onsets.count(onset => onset.offset.abs() <= span.float_seconds())
     if count == 0 { continue }
 
+    // An excused channel still counts toward the mean distance, as 0 km, so that can't rise.
+    if is_excused(channel) {
+      strays.push(0.0)
+      continue
+    }
+
     // One of a channel's arrivals may be the quake's own.
     strays.push(stray_chance(count - 1, span * 2, @tolerance))
-    total_km += @network.distance_to(seed.station, station.position)
+    total_km += @network.distance_to(seed.station, channel.position)
   }
 
   mean_km = total_km / F64(strays.size + 1)  // The seed's own channel is 0 km away.
