@@ -184,16 +184,21 @@ test "outages excuse the stations that missed a quake" with scenarios {
   })
 }
 
-test "a dead station's position doesn't move a shallow quake" with scenarios {
-  // Both waves reach every station from east 0.5, north 0.5 and depth -1.2.
+// Returns the arrivals of both waves at every station, with speeds of 5 and 2.8 km/s.
+fn waves_from(position: Point, listed: Str) -> Text {
   var rows = "station,wave,time\n"
-  for station in input.parse_stations(example_stations) {
-    km = distance(station.position, Point { x: 0.5, y: 0.5, z: -1.2 })
+  for station in input.parse_stations(listed) {
+    km = distance(station.position, position)
     for (wave, speed) in [("P", 5.0), ("S", 2.8)] {
       rows += "{station.name},{wave},2027-01-08T12:00:0{(km / speed).to_fixed(6)}Z\n"
     }
   }
 
+  rows
+}
+
+test "a dead station's position doesn't move a shallow quake" with scenarios {
+  rows = waves_from(Point { x: 0.5, y: 0.5, z: -1.2 }, example_stations)
   options = "stations arrivals -p 5 -s 2.8 --outages outages"
   with_tool(() => {
     write_file("stations", example_stations)
@@ -205,6 +210,17 @@ test "a dead station's position doesn't move a shallow quake" with scenarios {
     write_file("stations", "{example_stations}DEAD,{each("0.5,0.5,0", "33,0,0", "0,0,3")}\n")
     write_file("outages", "station,from,to\nDEAD,,\n")
     expect run_command(options) == expected
+  })
+}
+
+test "a working borehole station doesn't push down a quake that's above it" with scenarios {
+  // It's 2.6 km under PEAK, and its name comes before or after that one.
+  listed = "{example_stations}{each("BORE", "WELL")},{each("0,0", "0.05,0.05")},-0.5\n"
+  with_tool(() => {
+    write_file("stations", listed)
+    write_file("arrivals", waves_from(Point { x: 0.1, y: 0.1, z: -1.2 }, listed))
+    expect run_command("stations arrivals -p 5 -s 2.8").stdout
+      .ends_with("  0.10      0.10     -1.20        11        22  0.000\n")
   })
 }
 
