@@ -1,5 +1,5 @@
 import random
-import ./network { Outage }
+import ./network { Outage, Station }
 import ./volcano { at_second, by_time, noise, point, random_origin, shake, with_dead_station }
 
 test "a station with no arrivals can't change how many a quake needs, online or not" (seed: u32) {
@@ -33,4 +33,29 @@ test "stations that were offline for a quake don't raise its bar, however they c
     origin,
     picks,
   })
+}
+
+test "a station that's buried under another takes no ground from the search" (seed: u32) {
+  var rng = random.new(seed)
+  usual = volcano.survey()
+  above = rng.below(8)
+  depth = 0.01 + 4.0 * rng.float()
+  aside = depth * (rng.choice([0.0, 0.7]) else panic("there are two"))
+  position = usual.network.stations[above].position
+    + point(aside * (2.0 * rng.float() - 1.0), aside * (2.0 * rng.float() - 1.0), depth)
+
+  // It's anywhere in the list, and the station above it may be offline.
+  var network = copy usual.network
+  if rng.chance(0.5) {
+    network.stations[above].outages.push(Outage { from: none, to: none })
+  }
+
+  network.stations.insert(rng.below(9), Station { name: "BORE", position })
+  grid = Grid.around(network.stations, 2.0, 10.0, 1.0) else panic("that's below the stations")
+  survey = Survey { ..usual, network, grid }
+  searched = (survey.wide_at(at_second(0.0)) else survey.narrow_at(at_second(0.0))).grid
+  for _ in 0..20 {
+    near = position + point(rng.normal(), rng.normal(), -depth * rng.float())
+    if usual.grid.contains(near) { expect searched.contains(near) }
+  }
 }
