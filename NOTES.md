@@ -39,9 +39,10 @@
 - Rows with the same station, wave and time are one arrival. Rows that differ at all are two, so a
   detector that triggers twice at most stations gives two quakes.
 - An outage includes both of its ends.
-- The ground is uniform, so waves go in straight lines. Its surface is as high as the nearest station
-  that's online, or a nearer one that's offline and higher. So a working borehole station lowers it.
-  Depths are below sea level, so a quake inside the cone has a negative depth.
+- The ground is uniform, so waves go in straight lines. Depths are below sea level, so a quake inside
+  the cone has a negative depth.
+- The surface is as high as the nearest station. One that's offline or buried can only raise it. A
+  station is taken to be buried if it's farther below another than it's away on the map.
 - A station that's offline at the time of a starting arrival doesn't shape the search from it. The
   ground that it adds, by being higher or farther out, is searched as well, and a quake there is
   taken only if it's better supported. `--max-depth` still has to be below it.

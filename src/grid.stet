@@ -22,8 +22,9 @@ pub type Grid {
   max_depth: Extent,
   spacing: Spacing,
   // The stations' positions are all that's known of the terrain.
-  pub readonly landmarks: List<Point>,
-  offline_landmarks: List<Point> = [],
+  pub readonly landmarks: List<Point>,  // Those that are online.
+  surface: List<Point>,                 // Those that are online, and aren't buried.
+  listed: List<Point>,                  // All of them.
 }
 
 // Returns a grid that reaches `margin` past the stations on each side, and from the highest station
@@ -48,6 +49,7 @@ pub fn Grid.around(
   high = Point { x: most.x + margin, y: most.y + margin, z: max_depth }
   size = high - low
   last = [step_count(size.x, spacing), step_count(size.y, spacing), step_count(size.z, spacing)]
+  landmarks = stations.map(station => station.position)
   Grid {
     low,
     high,
@@ -56,7 +58,9 @@ pub fn Grid.around(
     margin,
     max_depth,
     spacing,
-    landmarks: stations.map(station => station.position),
+    landmarks,
+    surface: unburied(landmarks, landmarks),
+    listed: landmarks,
   }
 }
 
@@ -71,11 +75,17 @@ pub fn Grid.for_only(self, stations: [Station]) -> Grid {
 pub fn Grid.with_offline(self, online: [Station], offline: [Station]) -> Grid {
   require online.size > 0
 
-  Grid {
-    ..self,
-    landmarks: online.map(station => station.position),
-    offline_landmarks: offline.map(station => station.position),
-  }
+  landmarks = online.map(station => station.position)
+  listed = landmarks + offline.map(station => station.position)
+  Grid { ..self, landmarks, surface: unburied(landmarks, listed), listed }
+}
+
+// A volcano's slopes aren't steeper than 45°, so a station is taken to be in a borehole if it's
+// farther below another than it's away on the map.
+fn unburied(landmarks: [Point], listed: [Point]) -> List<Point> {
+  landmarks.filter(landmark => {
+    listed.all(other => landmark.z - other.z <= (landmark - other).xy().length())
+  })
 }
 
 fn step_count(length: F64, spacing: Spacing) -> Int { max(as_int((length / spacing).ceil()), 1) }
@@ -100,16 +110,15 @@ pub fn Grid.half_size(self, block: Block) -> Point {
 
 // The ground is taken to be as high as the station that's nearest on the map. Without it, a shallow
 // quake's mirror image in the air would fit the arrivals about as well as the quake does. An
-// offline station that's nearer still counts only if it's higher, so it never takes ground from a
-// quake.
+// offline or buried station that's nearer still counts only if it's higher, so it never takes
+// ground from a quake.
 fn Grid.ground_at(self, point: Point) -> F64 {
-  nearest = @landmarks.min_by(landmark => squared_map_distance(landmark, point))
-    else panic("a grid has stations")
-  var ground = nearest.z
-  for landmark in @offline_landmarks {
-    if squared_map_distance(landmark, point) <= squared_map_distance(nearest, point) {
-      ground = min(ground, landmark.z)
-    }
+  var nearest = F64.infinity()
+  for station in @surface { nearest = min(nearest, squared_map_distance(station, point)) }
+
+  var ground = F64.infinity()
+  for station in @listed {
+    if squared_map_distance(station, point) <= nearest { ground = min(ground, station.z) }
   }
 
   ground

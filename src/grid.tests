@@ -83,3 +83,10 @@ test "the extent around two stations is their distance, both margins and the hei
   grid = sample_grid(5.0) else panic("that's below the stations")
   expect grid.extent_around(grid.landmarks[0], grid.landmarks[1]) == 5.0 + 2.0 + 4.0
 }
+
+test "a station is buried only if it's steeper than 45° below another" {
+  (depth, ground) = each((1.0, 1.0), (1.01, 0.0))
+  stations = [station_at(0.0, 0.0, 0.0), station_at(1.0, 0.0, depth)]
+  grid = Grid.around(stations, 1.0, 5.0, 1.0) else panic("that's below the stations")
+  expect grid.ground_at(Point { x: 1.0, y: 0.0, z: 0.0 }) == ground
+}
