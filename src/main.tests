@@ -243,6 +243,26 @@ test "the options that shape a swarm" with scenarios {
   })
 }
 
+test "a swarm's drift is doubted if its quakes were held at an edge" with scenarios {
+  // The swarm rises by 0.8 km, but all of it is below --max-depth.
+  var rows = "station,wave,time\n"
+  for i, depth in [6.9, 6.5, 6.1] {
+    waves = waves_from(Point { x: 0.0, y: 0.0, z: depth }, example_stations)
+    for row in waves.lines()[1..] { rows += "{row.replace("T12:00", "T12:0{i}")}\n" }
+  }
+
+  options = "stations arrivals -p 5 -s 2.8"
+  with_tool(() => {
+    write_file("stations", example_stations)
+    write_file("arrivals", rows)
+    expect not run_command(options).stdout.contains("caution")
+    expect run_command("{options} --max-depth 6").stdout.contains(
+      "  depth     no clear drift (0.00 ± 0.00 km)\n"
+        + "  caution   the drift may be wrong, with 3 quakes at an edge\n\n"
+    )
+  })
+}
+
 test "--swarm-distance decides how far apart a swarm's quakes can be" with scenarios {
   // This one is right under the first, and 1 km deeper.
   deeper = """
