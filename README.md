@@ -50,6 +50,7 @@ first, and the leftovers are searched again until they give nothing new.
 
 Drift is the straight line that best fits a swarm, and ± is its 99% margin from the quakes' scatter.
 A quake that's marked `at edge` is at the surface or the limit of the search, and may be beyond it.
+A swarm that has any gets a `caution` line, since its drift may then be wrong by more than the ±.
 
 A day with a quake every 5 seconds (337,000 arrivals at 10 stations) takes about 40 seconds on four
 cores. Many false detections, a fine `--spacing` or a very wide `--margin` make it much slower.

@@ -99,6 +99,12 @@ fn swarm_summary(origins: [Origin]) -> Text {
   "{count} in {hours_minutes_seconds(drift.span)}\n{describe_drift(drift)}"
 }
 
+// A quake at an edge may really be beyond it, which the drift's margins don't allow for.
+fn edge_caution(count: Int) -> Text {
+  if count == 0 { return "" }
+  "  caution   the drift may be wrong, with {count.with_noun("quake", "quakes")} at an edge\n"
+}
+
 fn headline(survey: Survey, ledger: Ledger) -> Text {
   glitches = ledger.arrivals.count(arrival => survey.network.is_glitch(arrival))
   note = if glitches == 0 { "" } else { " ({glitches.with_commas()} from offline stations)" }
@@ -125,7 +131,11 @@ fn sections(ledger: Ledger, linking: Linking) -> List<Section> {
     }
 
     origins = members.map(member => ledger.quakes[member].origin)
-    parts.push(Section { heading: "Swarm {number + 1}: {swarm_summary(origins)}", members })
+    caution = edge_caution(members.count(member => ledger.quakes[member].is_at_edge))
+    parts.push(Section {
+      heading: "Swarm {number + 1}: {swarm_summary(origins)}{caution}",
+      members,
+    })
   }
 
   if not grouping.isolated.is_empty() {
