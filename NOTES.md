@@ -1,6 +1,20 @@
 # Notes
 
 ## Open questions
+- **Should the analyst be able to give the ground's height?** Here it's guessed from the stations, so
+  nothing is searched above the nearest one. With none near the summit, a quake high in the cone is
+  put at its mirror image below, often with no mark, and **a rising swarm can be printed as sinking**.
+  A borehole station that's far from any other still lowers the ground too. The alternative is a
+  terrain file, or an option for the summit and a column for each station's burial.
+- **Should a short burst of noise be refused?** Here crowding is averaged over many seconds, so 30
+  false detections within one second give two or three false quakes, and a spike on every station at
+  once gives a deep one. A shorter average would refuse those, and real quakes that overlap as well.
+- **Are two detections a few milliseconds apart one arrival?** Here they're two, so a detector that
+  triggers twice at most stations gives every quake twice. The alternative is an option to merge them.
+- **Should a quake that's far outside the searched ground be listed?** Here it is, marked `at edge`,
+  and often twice: once for its P waves and once for its S. The alternative is to leave such quakes out.
+- **Should stations that stand in one line be refused?** They can't tell a quake's depth from its
+  distance to either side. Here one position is chosen, with no mark, and it can be kilometers off.
 - **Does an outage lower the number of stations that a quake needs?** SPEC.md says both that too
   few stations refuse a quake and that an offline station never counts against one. Here the
   minimum stays as it is, so with too much of the network down, nothing is accepted.
@@ -36,8 +50,7 @@
   tried again without the farthest that heard it, whose arrivals may be strays, and are left over.
 - Between candidates with equal support, the one that was found from the earlier arrival wins. An
   accepted quake never gives an arrival back.
-- Rows with the same station, wave and time are one arrival. Rows that differ at all are two, so a
-  detector that triggers twice at most stations gives two quakes.
+- Rows with the same station, wave and time are one arrival. Rows that differ at all are two.
 - An outage includes both of its ends.
 - The ground is uniform, so waves go in straight lines. Depths are below sea level, so a quake inside
   the cone has a negative depth.
@@ -46,7 +59,7 @@
 - A station that's offline at the time of a starting arrival doesn't shape the search from it. The
   ground that it adds, by being higher or farther out, is searched as well, and a quake there is
   taken only if it's better supported. `--max-depth` still has to be below it.
-- Stations that stand in one line can't tell which side of it a quake is on, and one is chosen.
 - Numbers that look like the wrong unit are refused: an elevation outside -12 to 9 km, stations over
   1,000 km apart, and a speed outside 0.01 to 20 km/s.
 - Any bad row, or an unknown station, refuses the whole run. Station names are case-sensitive.
+- If an option is given twice, the last one counts, so all outages have to be in one file.

@@ -51,6 +51,8 @@ first, and the leftovers are searched again until they give nothing new.
 Drift is the straight line that best fits a swarm, and ± is its 99% margin from the quakes' scatter.
 A quake that's marked `at edge` is at the surface or the limit of the search, and may be beyond it.
 A swarm that has any gets a `caution` line, since its drift may then be wrong by more than the ±.
+Nothing is searched above the stations, so a swarm that's higher than they are can seem to sink as it
+rises. NOTES.md has this and the other open questions.
 
 A day with a quake every 5 seconds (337,000 arrivals at 10 stations) takes about 40 seconds on four
 cores. Many false detections, a fine `--spacing` or a very wide `--margin` make it much slower.
@@ -94,9 +96,13 @@ The proofs say nothing of a run that panics.
 - The grid search (against trying every node), locations, and which of two candidates wins.
 - That listing a dead station, wherever it stands, leaves each starting arrival with the same
   candidate or a better supported one.
-- That an offline station doesn't raise the number of arrivals that a quake needs.
+- That an offline station doesn't raise the number of arrivals that a quake needs, and that an outage
+  lowers it only if one of the quake's waves fell in it.
+- That a small quake is still found when a farther station has a stray arrival.
+- That a station in a borehole under another doesn't hide the quakes above it.
 - That the quakes under a summit or an outlying station are still found while it's offline.
-- Which quakes make a swarm, its drift, the printed positions and residuals, and the first line.
+- Which quakes make a swarm, its drift, the printed positions and residuals, the cautions and the
+  first line.
 
 On made-up swarms with a quake every 2 to 20 seconds, the tests require that at least 95% of the
 quakes are found, and that at most 4% of those printed are false. It hasn't been tried on real data.
