@@ -1,7 +1,9 @@
 // These tests run the real main on a simulated machine.
 import random
+import time
 import server/scenarios { CommandResult, run_command, write_file }
-import ./network { Point, distance }
+import ./network { Point, distance, seconds }
+import ./volcano { point }
 
 // A quake 12 km under the middle is 12, 13, 15, 15 and 20 km from these, in order.
 const stations = """
@@ -341,5 +343,89 @@ test "bad input is refused, with the file's name" with scenarios {
 
     write_file("arrivals", [u8(0xff)])
     expect run_command(usual) == refusal("arrivals: it isn't UTF-8 text")
+  })
+}
+
+const arrival_header = "station,wave,time\n"
+const terrain_header = "east_km,north_km,elevation_km\n"
+
+// Returns the rows for quakes that come every 15 minutes, with speeds of 5 and 2.5 km/s. Each
+// begins a little after a whole second, so that no small error can change how its time is printed.
+fn swarm_rows(listed: Str, positions: [Point]) -> Text {
+  first = time.parse("2027-03-01T00:00:10.0002Z") else panic("that's a time")
+  var rows = ""
+  for i, position in positions {
+    for station in input.parse_stations(listed) {
+      km = distance(station.position, position)
+      for (wave, speed) in [("P", 5.0), ("S", 2.5)] {
+        rows += "{station.name},{wave},{time.format(first + 15m * i + seconds(km / speed))}\n"
+      }
+    }
+  }
+
+  rows
+}
+
+// These stand around a summit that's 3 km high, and has no station.
+const flank_stations = """
+  station,east_km,north_km,elevation_km
+  A,3,0,0.8
+  B,0,4,0.7
+  C,-3,-1,0.9
+  D,1,-5,0.6
+  E,6,5,0.3
+  F,-7,3,0.3
+  """
+
+test "a swarm that rises under a summit with no station is printed as rising" with scenarios {
+  expected = """
+    5 quakes from 60 arrivals, with 0 left over
+
+    Swarm 1: 5 quakes in 1:00:00
+      from      east 0.00, north 0.00, depth -2.00 km
+      to        east 0.00, north 0.00, depth -2.80 km
+      position  no clear drift (0.00 ± 0.00 km)
+      depth     0.80 ± 0.00 km upward, at 0.800 km/h
+
+    quake  origin time               east km  north km  depth km  stations  arrivals  rms s
+        1  2027-03-01T00:00:10.000Z     0.00      0.00     -2.00         6        12  0.000
+        2  2027-03-01T00:15:10.000Z     0.00      0.00     -2.20         6        12  0.000
+        3  2027-03-01T00:30:10.000Z     0.00      0.00     -2.40         6        12  0.000
+        4  2027-03-01T00:45:10.000Z     0.00      0.00     -2.60         6        12  0.000
+        5  2027-03-01T01:00:10.000Z     0.00      0.00     -2.80         6        12  0.000
+
+    """
+  positions = List.filled_by(5, i => point(0.0, 0.0, -2.0 - 0.2 * F64(i)))
+  with_tool(() => {
+    write_file("stations", flank_stations)
+    write_file("arrivals", "{arrival_header}{swarm_rows(flank_stations, positions)}")
+    write_file("terrain", "{terrain_header}0,0,3\n")
+    expect run_command("{usual} --terrain terrain") == CommandResult { stdout: expected }
+  })
+}
+
+test "a lone borehole station under a spot height doesn't push a quake down" with scenarios {
+  listed = """
+    station,east_km,north_km,elevation_km
+    A,4,0,1.5
+    B,0,4,1.4
+    C,-4,-1,1.6
+    D,1,-5,1.2
+    E,6,5,0.2
+    HOLE,0,0,-0.5
+    """
+  expected = """
+    1 quake from 12 arrivals, with 0 left over
+
+    In no swarm: 1 quake
+    quake  origin time               east km  north km  depth km  stations  arrivals  rms s
+        1  2027-03-01T00:00:10.000Z     0.50      0.00     -1.00         6        12  0.000
+
+    """
+  with_tool(() => {
+    write_file("stations", listed)
+    write_file("arrivals", "{arrival_header}{swarm_rows(listed, [point(0.5, 0.0, -1.0)])}")
+    write_file("terrain", "{terrain_header}-0.3,0,2\n")
+    expect run_command("{usual} --terrain terrain") == CommandResult { stdout: expected }
   })
 }
