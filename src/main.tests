@@ -429,3 +429,38 @@ test "a lone borehole station under a spot height doesn't push a quake down" wit
     expect run_command("{usual} --terrain terrain") == CommandResult { stdout: expected }
   })
 }
+
+// A volcano whose summit is 4 km high, at the middle of the map.
+fn cone_height(x: F64, y: F64) -> F64 { max(4.0 - 0.6 * x.hypot(y), 0.0) }
+
+test "a quake is put where it is, above or below the stations on a cone" (seed: u32)
+    with scenarios {
+  // The stations stand around the foot, no more than 1 km up.
+  var rng = random.new(seed), listed = "station,east_km,north_km,elevation_km\n"
+  for i in 0..7 {
+    (angle, km) = (0.9 * (F64(i) + 0.5 * rng.float()), 5.0 + F64(i % 2) * 2.0 + 0.5 * rng.float())
+    (x, y) = (km * angle.cos(), km * angle.sin())
+    listed += "S{i},{x},{y},{cone_height(x, y) * rng.float()}\n"
+  }
+
+  // The terrain is only the summit, or a spot height every kilometer.
+  var terrain: Text = terrain_header
+  last = rng.choice([0, 8]) else panic("there are two")
+  for x in -last..=last {
+    for y in -last..=last { terrain += "{x},{y},{cone_height(F64(x), F64(y))}\n" }
+  }
+
+  height =
+    rng.choice([2.0 + 1.2 * rng.float(), -1.0 - 3.0 * rng.float()]) else panic("there are two")
+  real = point(1.6 * rng.float() - 0.8, 1.6 * rng.float() - 0.8, -height)
+  with_tool(() => {
+    write_file("stations", listed)
+    write_file("arrivals", "{arrival_header}{swarm_rows(listed, [real])}")
+    write_file("terrain", terrain)
+    [x, y, z] = quake_row("--terrain terrain")[..3].filter_map(word => word.to_float()) else {
+      panic("a row begins with a position")
+    }
+
+    expect distance(point(x, y, z), real) < 0.1
+  })
+}
