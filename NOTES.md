@@ -1,11 +1,6 @@
 # Notes
 
 ## Open questions
-- **Should the analyst be able to give the ground's height?** Here it's guessed from the stations, so
-  nothing is searched above the nearest one. With none near the summit, a quake high in the cone is
-  put at its mirror image below, often with no mark, and **a rising swarm can be printed as sinking**.
-  A borehole station that's far from any other still lowers the ground too. The alternative is a
-  terrain file, or an option for the summit and a column for each station's burial.
 - **Should a short burst of noise be refused?** Here crowding is averaged over many seconds, so 30
   false detections within one second give two or three false quakes, and a spike on every station at
   once gives a deep one. A shorter average would refuse those, and real quakes that overlap as well.
@@ -38,6 +33,7 @@
 6. Every arrival in a quake came when that quake's wave was due, within the tolerance, and while its
    station was online.
 7. The order of the rows in my files doesn't change the catalog.
+8. Terrain never takes away ground that would be searched without it.
 
 ## Other rules
 - By default a quake needs 4 stations and 6 arrivals, each within 150 ms of when it's due.
@@ -55,11 +51,16 @@
 - The ground is uniform, so waves go in straight lines. Depths are below sea level, so a quake inside
   the cone has a negative depth.
 - The surface is as high as the nearest station. One that's offline or buried can only raise it. A
-  station is taken to be buried if it's farther below another than it's away on the map.
+  station is taken to be buried if it's farther below another, or a spot height, than it's away on the map.
+- The ground is at least as high as a spot height, and is searched up to there, wherever no other spot
+  height or online, unburied station is nearer on the map. A spot height isn't a station: it's never
+  silent, doesn't widen the search on the map, and doesn't change how crowding is averaged.
 - A station that's offline at the time of a starting arrival doesn't shape the search from it. The
   ground that it adds, by being higher or farther out, is searched as well, and a quake there is
-  taken only if it's better supported. `--max-depth` still has to be below it.
-- Numbers that look like the wrong unit are refused: an elevation outside -12 to 9 km, stations over
-  1,000 km apart, and a speed outside 0.01 to 20 km/s.
+  taken only if it's better supported.
+- `--max-depth` has to be below every station, even an offline one, but needn't be below a spot height.
+- Numbers that look like the wrong unit are refused: an elevation outside -12 to 9 km, any two stations
+  or spot heights over 1,000 km apart, and a speed outside 0.01 to 20 km/s.
 - Any bad row, or an unknown station, refuses the whole run. Station names are case-sensitive.
-- If an option is given twice, the last one counts, so all outages have to be in one file.
+- If an option is given twice, the last one counts, so all outages have to be in one file. Every
+  `--terrain` file counts.

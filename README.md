@@ -41,6 +41,13 @@ The files are CSV with a header row. `-p` and `-s` are the two waves' speeds, in
 | stations | `station,east_km,north_km,elevation_km` | on any flat map, such as UTM in km |
 | arrivals | `station,wave,time` | the wave is P or S, and a time is like `2027-01-08T14:05:09.25Z` |
 | outages | `station,from,to` | optional, and a blank time leaves that end open |
+| terrain | `east_km,north_km,elevation_km` | optional spot heights, on the stations' map |
+
+**Give `--terrain` if there's ground that's higher than the station nearest to it,** such as a summit
+with no station, or the surface over a borehole. Otherwise that ground isn't searched. A quake in it is
+put too deep, often with no mark, and a rising swarm can be printed as sinking. One row for the summit
+may do, and a few hundred are fine. Stations at nearly one height can't tell a quake above them from
+its mirror image below, even with terrain.
 
 ## How it works
 Each arrival is tried against the origins on a coarse underground grid, and the best is refined off
@@ -51,8 +58,6 @@ first, and the leftovers are searched again until they give nothing new.
 Drift is the straight line that best fits a swarm, and ± is its 99% margin from the quakes' scatter.
 A quake that's marked `at edge` is at the surface or the limit of the search, and may be beyond it.
 A swarm that has any gets a `caution` line, since its drift may then be wrong by more than the ±.
-Nothing is searched above the stations, so a swarm that's higher than they are can seem to sink as it
-rises. NOTES.md has this and the other open questions.
 
 A day with a quake every 5 seconds (337,000 arrivals at 10 stations) takes about 40 seconds on four
 cores. Many false detections, a fine `--spacing` or a very wide `--margin` make it much slower.
@@ -100,6 +105,7 @@ The proofs say nothing of a run that panics.
   lowers it only if one of the quake's waves fell in it.
 - That a small quake is still found when a farther station has a stray arrival.
 - That a station in a borehole under another doesn't hide the quakes above it.
+- That terrain is searched, takes away no ground, and doesn't widen the search.
 - That the quakes under a summit or an outlying station are still found while it's offline.
 - Which quakes make a swarm, its drift, the printed positions and residuals, the cautions and the
   first line.

@@ -1,4 +1,5 @@
 // The box of ground that's searched, and the coarse grid of trial origins that fills it.
+import ./ground { Ground }
 import ./network { Point, Station }
 
 pub type Spacing = F64 where 0.01 <= it <= 1000.0, "has to be from 0.01 to 1000 km"
@@ -7,34 +8,35 @@ pub type Extent = F64 where 0.0 <= it <= 1000.0, "has to be from 0 to 1000 km"
 // A node on the side of a box may be worked out to be this far outside it.
 const rounding_steps = 1e-6
 
-// A node's number along each axis: east, north and down.
+// A node's number along each axis: east, north and down. It's negative above the highest station.
 pub type Node = [Int; 3]
 
 // The nodes from `first` to `last` on each axis, including both.
 pub data Block { first: Node, last: Node }
 
 pub type Grid {
-  low: Point,
+  low: Point,  // Where node 0 is on each axis.
   high: Point,
+  top: F64,  // The depth of the highest station or spot height.
   step: Point,
   pub readonly whole: Block,
   margin: Extent,
   max_depth: Extent,
   spacing: Spacing,
-  // The stations' positions are all that's known of the terrain.
-  pub readonly landmarks: List<Point>,  // Those that are online.
-  surface: List<Point>,                 // Those that are online, and aren't buried.
-  listed: List<Point>,                  // All of them.
+  spots: List<Point>,                   // The terrain's spot heights.
+  pub readonly landmarks: List<Point>,  // The positions of the stations that are online.
+  ground: Ground,
 }
 
 // Returns a grid that reaches `margin` past the stations on each side, and from the highest station
-// down to `max_depth`, or none if that depth isn't below every station. Its nodes are at most
-// `spacing` apart.
+// or spot height down to `max_depth`, or none if that depth isn't below every station. Its nodes
+// are at most `spacing` apart.
 pub fn Grid.around(
   stations: [Station],
   margin: Extent,
   max_depth: Extent,
   spacing: Spacing,
+  spots: [Point] = [],
 ) -> Grid? {
   require stations.size > 0
 
@@ -45,22 +47,30 @@ pub fn Grid.around(
   }
 
   if max_depth <= most.z { return none }
+  var top = least.z
+  for spot in spots { top = min(top, spot.z) }
+
+  // Terrain adds layers of nodes above the stations' own, and moves none. But if the stations' box
+  // is very thin, there would be no end of such layers, so they're all laid from the top.
+  if max_depth - least.z < spacing / 10.0 { least.z = top }
   low = Point { x: least.x - margin, y: least.y - margin, z: least.z }
   high = Point { x: most.x + margin, y: most.y + margin, z: max_depth }
   size = high - low
   last = [step_count(size.x, spacing), step_count(size.y, spacing), step_count(size.z, spacing)]
+  step = size.over(as_point(last))
   landmarks = stations.map(station => station.position)
   Grid {
     low,
     high,
-    step: size.over(as_point(last)),
-    whole: Block { first: [0, 0, 0], last },
+    top,
+    step,
+    whole: Block { first: [0, 0, as_int(((top - low.z) / step.z).ceil())], last },
     margin,
     max_depth,
     spacing,
+    spots,
     landmarks,
-    surface: unburied(landmarks, landmarks),
-    listed: landmarks,
+    ground: Ground(landmarks, landmarks, spots),
   }
 }
 
@@ -68,7 +78,8 @@ pub fn Grid.around(
 pub fn Grid.for_only(self, stations: [Station]) -> Grid {
   require stations.size > 0
 
-  Grid.around(stations, @margin, @max_depth, @spacing) else panic("it's below all of its stations")
+  Grid.around(stations, @margin, @max_depth, @spacing, @spots)
+    else panic("it's below all of its stations")
 }
 
 // Returns the same box and nodes, under ground that the offline stations can only raise.
@@ -77,15 +88,7 @@ pub fn Grid.with_offline(self, online: [Station], offline: [Station]) -> Grid {
 
   landmarks = online.map(station => station.position)
   listed = landmarks + offline.map(station => station.position)
-  Grid { ..self, landmarks, surface: unburied(landmarks, listed), listed }
-}
-
-// A volcano's slopes aren't steeper than 45°, so a station is taken to be in a borehole if it's
-// farther below another than it's away on the map.
-fn unburied(landmarks: [Point], listed: [Point]) -> List<Point> {
-  landmarks.filter(landmark => {
-    listed.all(other => landmark.z - other.z <= (landmark - other).xy().length())
-  })
+  Grid { ..self, landmarks, ground: Ground(landmarks, listed, @spots) }
 }
 
 fn step_count(length: F64, spacing: Spacing) -> Int { max(as_int((length / spacing).ceil()), 1) }
@@ -108,23 +111,7 @@ pub fn Grid.half_size(self, block: Block) -> Point {
   (as_point(block.last) - as_point(block.first)).times(@step).scale(0.5)
 }
 
-// The ground is taken to be as high as the station that's nearest on the map. Without it, a shallow
-// quake's mirror image in the air would fit the arrivals about as well as the quake does. An
-// offline or buried station that's nearer still counts only if it's higher, so it never takes
-// ground from a quake.
-fn Grid.ground_at(self, point: Point) -> F64 {
-  var nearest = F64.infinity()
-  for station in @surface { nearest = min(nearest, squared_map_distance(station, point)) }
-
-  var ground = F64.infinity()
-  for station in @listed {
-    if squared_map_distance(station, point) <= nearest { ground = min(ground, station.z) }
-  }
-
-  ground
-}
-
-fn squared_map_distance(a: Point, b: Point) -> F64 { (a - b).xy().length_squared() }
+fn Grid.ground_at(self, point: Point) -> F64 { @ground.depth_at(point) }
 
 pub fn Grid.is_underground(self, point: Point) -> Bool { point.z >= @ground_at(point) }
 
@@ -134,9 +121,12 @@ pub fn Grid.below_stations(self) -> F64 {
   min(lowest + @step.z, @high.z)
 }
 
+// Returns the box's corner that's opposite `high`.
+fn Grid.top_corner(self) -> Point { Point { ..@low, z: @top } }
+
 // Returns the point if it's underground and in the box, or else moves it to the edge.
 pub fn Grid.confine(self, point: Point) -> Point {
-  boxed = point.max(@low).min(@high)
+  boxed = point.max(@top_corner()).min(@high)
   Point { ..boxed, z: max(boxed.z, @ground_at(boxed)) }
 }
 
@@ -146,8 +136,8 @@ pub fn Grid.contains(self, point: Point) -> Bool { @confine(point) == point }
 // Returns the block of nodes that are within the sides of a smaller grid's box, and well under its
 // terrain. If there are none, its `first` is past its `last`.
 pub fn Grid.deep_inside(self, inner: Grid) -> Block {
-  top = Point { ..inner.low, z: inner.below_stations() }
-  first = @steps_to(top).map(steps => (steps - rounding_steps).ceil())
+  corner = Point { ..inner.low, z: inner.below_stations() }
+  first = @steps_to(corner).map(steps => (steps - rounding_steps).ceil())
   last = @steps_to(inner.high).map(steps => (steps + rounding_steps).floor())
   Block { first: as_node(first), last: as_node(last) }
 }
@@ -167,7 +157,7 @@ pub fn Grid.is_at_edge(self, point: Point) -> Bool {
 
 // Returns the distance from a point to the farthest corner of the box.
 pub fn Grid.farthest_from(self, point: Point) -> F64 {
-  (point - @low).abs().max((point - @high).abs()).length()
+  (point - @top_corner()).abs().max((point - @high).abs()).length()
 }
 
 // Returns the width plus the height of the ground that's searched around just these two stations.
@@ -190,7 +180,7 @@ pub fn Block.halves(self) -> (Block, Block)? {
 
   if @first[axis] == @last[axis] { return none }
   var lower = self, upper = self
-  lower.last[axis] = (@first[axis] + @last[axis]) / 2
+  lower.last[axis] = (@first[axis] + @last[axis]).floor_div(2)
   upper.first[axis] = lower.last[axis] + 1
   (lower, upper)
 }

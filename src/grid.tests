@@ -1,3 +1,5 @@
+import random
+
 fn sample_grid(max_depth: Extent) -> Grid? {
   stations = [
     Station { name: "A", position: Point { x: 0.0, y: 5.0, z: 1.0 } },
@@ -89,4 +91,78 @@ test "a station is buried only if it's steeper than 45° below another" {
   stations = [station_at(0.0, 0.0, 0.0), station_at(1.0, 0.0, depth)]
   grid = Grid.around(stations, 1.0, 5.0, 1.0) else panic("that's below the stations")
   expect grid.ground_at(Point { x: 1.0, y: 0.0, z: 0.0 }) == ground
+}
+
+// Returns places on a lattice, so that there are ties, and some are buried under others.
+fn scatter(edit rng: random.Rng, count: Size, width: Int, height: Int) -> List<Point> {
+  var places = List<Point>()
+  for _ in 0..count {
+    (x, y) = (rng.below(2 * width) - width, rng.below(2 * width) - width)
+    places.push(Point { x: F64(x), y: F64(y), z: 0.7 * F64(rng.below(2 * height) - height) })
+  }
+
+  places
+}
+
+// The stations after the first `online` are offline.
+fn grid_with(places: [Point], online: Size, spots: [Point]) -> Grid {
+  stations = places.map(position => Station { name: "", position })
+  grid = Grid.around(stations, 1.0, 4.0, 2.0, spots) else panic("that's below the stations")
+  if online == places.size { return grid.for_only(stations) }
+  grid.with_offline(stations[..online], stations[online..])
+}
+
+test "terrain takes away no ground and no node, and doesn't widen the search" (seed: u32) {
+  var rng = random.new(seed)
+  count = 1 + rng.below(6)
+  places = scatter(edit rng, count, 4, 4)
+  online = 1 + rng.below(count)
+  bare = grid_with(places, online, [])
+  mapped = grid_with(places, online, scatter(edit rng, 8, 8, 9))
+  expect mapped.low.xy() == bare.low.xy() and mapped.high == bare.high
+
+  nodes = nodes_in(mapped.whole).map(node => mapped.center(Block { first: node, last: node }))
+  for node in nodes_in(bare.whole) {
+    expect nodes.has(bare.center(Block { first: node, last: node }))
+  }
+
+  for place in scatter(edit rng, 50, 5, 9) { expect mapped.contains(bare.confine(place)) }
+}
+
+test "the ground is searched up to a spot height, wherever that's nearest" (seed: u32) {
+  var rng = random.new(seed)
+  count = 1 + rng.below(6)
+  places = scatter(edit rng, count, 4, 4)
+  spots = scatter(edit rng, 4, 6, 9)
+  online = 1 + rng.below(count)
+  grid = grid_with(places, online, spots)
+  rivals = spots + places[..online].filter(place => {
+    not (places + spots).any(over => place.z - over.z > (place - over).xy().length())
+  })
+
+  for trial in scatter(edit rng, 50, 5, 9) {
+    place = grid.confine(trial)
+    for spot in spots {
+      km = (spot - place).xy().length()
+      if spot.z > 4.0 or rivals.any(rival => (rival - place).xy().length() < km) { continue }
+      expect grid.contains(Point { ..place, z: spot.z })
+      expect grid.center(Block { first: grid.whole.first, last: grid.whole.first }).z < spot.z + 2.0
+    }
+  }
+}
+
+test "a spot height raises the ground only where it's nearest, and only to its own height" {
+  // The second station is buried under the spot height.
+  places = [Point { x: 0.0, y: 0.0, z: -3.0 }, Point { x: 8.0, y: 0.0, z: 1.0 }]
+  grid =
+    grid_with(places + [Point { x: 14.0, y: 0.0, z: 0.0 }], 3, [Point { x: 9.0, y: 0.0, z: -1.0 }])
+  expect [4.2, 5.0, 8.0, 11.0, 12.0].map(x => grid.ground_at(Point { x, y: 0.0, z: 0.0 }))
+    == [-3.0, -1.0, -1.0, -1.0, 0.0]
+}
+
+test "terrain over a very thin box doesn't make the layers thin too" {
+  spots = [Point { x: 0.0, y: 0.0, z: -2.5 }]
+  grid = Grid.around([station_at(0.0, 0.0, 0.0)], 1.0, 1e-300, 1.0, spots)
+    else panic("that's below the station")
+  expect grid.whole == Block { first: [0, 0, 0], last: [2, 2, 3] } and grid.contains(spots[0])
 }

@@ -13,10 +13,12 @@ type ElevationKm = F64 where -12.0 <= it <= 9.0, "has to be from -12 to 9 km"
 const max_separation_km = 1000.0
 
 data StationRow { station: Text, east_km: MapKm, north_km: MapKm, elevation_km: ElevationKm }
+data SpotRow { east_km: MapKm, north_km: MapKm, elevation_km: ElevationKm }
 data ArrivalRow { station: Text, wave: Text, time: Text }
 data OutageRow { station: Text, from: Text?, to: Text? }
 
 StationRow is csv.Csv
+SpotRow is csv.Csv
 ArrivalRow is csv.Csv
 OutageRow is csv.Csv
 
@@ -55,6 +57,14 @@ fn find_station(stations: [Station], name: Str) -> Size {
     else fail BadInput { message: "\"{name}\" isn't in the list of stations" }
 }
 
+fn check_separation(name: Str, position: Point, other_name: Str, other: Point) {
+  if distance(other, position) > max_separation_km {
+    fail BadInput {
+      message: "{name} is over {max_separation_km} km from {other_name}: are these km?",
+    }
+  }
+}
+
 // Returns the stations in order of name, so that the order of the rows has no effect.
 pub fn parse_stations(text: Str) -> List<Station> {
   var stations = List<Station>()
@@ -63,11 +73,7 @@ pub fn parse_stations(text: Str) -> List<Station> {
     position = Point { x: row.east_km, y: row.north_km, z: -row.elevation_km }
     for other in stations {
       if other.name == row.station { fail BadInput { message: "{row.station} is listed twice" } }
-      if distance(other.position, position) > max_separation_km {
-        fail BadInput {
-          message: "{row.station} is over {max_separation_km} km from {other.name}: are these km?",
-        }
-      }
+      check_separation(row.station, position, other.name, other.position)
     }
 
     stations.push(Station { name: row.station, position })
@@ -75,6 +81,22 @@ pub fn parse_stations(text: Str) -> List<Station> {
 
   if stations.is_empty() { fail BadInput { message: "there are no stations" } }
   stations.sorted_by(station => station.name[..])
+}
+
+// Adds a terrain file's spot heights, which have to be on the stations' map.
+pub fn add_spots(text: Str, stations: [Station], edit spots: List<Point>) {
+  each_row<SpotRow>(text, row => {
+    position = Point { x: row.east_km, y: row.north_km, z: -row.elevation_km }
+    for station in stations {
+      check_separation("the spot height", position, station.name, station.position)
+    }
+
+    for other in spots {
+      check_separation("the spot height", position, "another", other)
+    }
+
+    spots.push(position)
+  })
 }
 
 // Returns the arrivals in order of time. Rows that say the same thing are one arrival, or else a

@@ -82,3 +82,17 @@ test outage_problem {
   "TOP,,"                                         => `line 2: "TOP" isn't in the list of stations`
   "RIM,2027-01-08T00:00:01Z,2027-01-08T00:00:00Z" => "line 2: the outage ends before it begins"
 }
+
+fn terrain_problem(rows: Str) -> Text {
+  var spots = List<Point>()
+  problem_in(() => add_spots("east_km,north_km,elevation_km\n{rows}", two_stations(), edit spots))
+}
+
+test terrain_problem {
+  ""                  => "none"
+  "0,0,3\n0,0,3"      => "none"
+  "0,0,1850"          => "elevation_km: has to be from -12 to 9 km, on line 2"
+  "0,NaN,0"           => "north_km: has to be from -40000 to 40000 km, on line 2"
+  "4200,0,0"          => "line 2: the spot height is over 1000 km from BAY: are these km?"
+  "600,0,0\n-600,0,0" => "line 3: the spot height is over 1000 km from another: are these km?"
+}

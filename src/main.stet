@@ -6,7 +6,7 @@ import ./associate { associate }
 import ./chance { Probability }
 import ./grid { Extent, Grid, Spacing }
 import ./input
-import ./network { Network, Speed }
+import ./network { Network, Point, Speed }
 import ./report
 import ./survey { Survey, Tolerance }
 import ./swarms { Linking }
@@ -21,6 +21,7 @@ data Options {
   stations: cli.File,               // CSV with the columns station, east_km, north_km, elevation_km
   arrivals: cli.FileOrDash,         // CSV with the columns station, wave, time
   outages: cli.File?,               // CSV with the columns station, from, to
+  terrain: List<cli.File>,          // CSV with the columns east_km, north_km, elevation_km
   p_speed: Speed,                   // speed of the fast wave
   s_speed: Speed,                   // speed of the slow wave
   tolerance: Tolerance = 150ms,     // how early or late an arrival may be
@@ -40,6 +41,7 @@ Options is cli.Cli {
   stations as "STATIONS",
   arrivals as "ARRIVALS",
   outages as "--outages FILE",
+  terrain as "--terrain FILE",
   p_speed as "-p --p-speed KM/S",
   s_speed as "-s --s-speed KM/S",
   max_chance as "--max-chance P",
@@ -67,7 +69,7 @@ fn load_survey(options: Options) -> Survey {
       and result.network.slow_speed == options.s_speed
   }
 
-  claim before Grid.around(_, margin, max_depth, spacing) {
+  claim before Grid.around(_, margin, max_depth, spacing, _) {
     margin == options.margin and max_depth == options.max_depth and spacing == options.spacing
   }
 
@@ -76,7 +78,12 @@ fn load_survey(options: Options) -> Survey {
     load(file.path(), file.text(), text => input.add_outages(text, edit stations))
   }
 
-  grid = Grid.around(stations, options.margin, options.max_depth, options.spacing)
+  var spots = List<Point>()
+  for file in options.terrain {
+    load(file.path(), file.text(), text => input.add_spots(text, stations, edit spots))
+  }
+
+  grid = Grid.around(stations, options.margin, options.max_depth, options.spacing, spots)
     else fail Unusable { message: "--max-depth has to be below every station" }
   network = Network { stations, fast_speed: options.p_speed, slow_speed: options.s_speed }
   Survey {

@@ -427,6 +427,19 @@ test "a lone borehole station under a spot height doesn't push a quake down" wit
     write_file("arrivals", "{arrival_header}{swarm_rows(listed, [point(0.5, 0.0, -1.0)])}")
     write_file("terrain", "{terrain_header}-0.3,0,2\n")
     expect run_command("{usual} --terrain terrain") == CommandResult { stdout: expected }
+
+    write_file("terrain", "{terrain_header}-0.3,0,2\n1,1,1850\n")
+    expect run_command("{usual} --terrain terrain")
+      == refusal("terrain: elevation_km: has to be from -12 to 9 km, on line 3")
+  })
+}
+
+test "spot heights aren't silent, and --max-depth needn't be below them" with scenarios {
+  with_tool(() => {
+    rows = each("", "1,0,0\n0,1,0\n1,1,2\n", "0,0,-12\n")
+    write_file("terrain", "{terrain_header}{rows}")
+    expect run_command("{usual} --max-depth 11.8 --terrain terrain")
+      == run_command("{usual} --max-depth 11.8")
   })
 }
 
