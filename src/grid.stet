@@ -23,7 +23,7 @@ pub type Grid {
   margin: Extent,
   max_depth: Extent,
   spacing: Spacing,
-  spots: List<Point>,                   // The terrain's spot heights.
+  pub readonly spots: List<Point>,      // The terrain's spot heights.
   pub readonly landmarks: List<Point>,  // The positions of the stations that are online.
   ground: Ground,
 }

@@ -104,7 +104,7 @@ fn settle(survey: Survey, neighbors: Neighbors, from: Point) -> Estimate {
 
 // Level with the stations, travel times hardly change with depth, and an estimate can stick there.
 // So a shallow node gets a second try from below.
-fn best_estimate(survey: Survey, neighbors: Neighbors, node: Point) -> Estimate {
+fn settle_unstuck(survey: Survey, neighbors: Neighbors, node: Point) -> Estimate {
   direct = settle(survey, neighbors, node)
   depth = survey.grid.below_stations()
   if node.z >= depth { return direct }
@@ -115,6 +115,18 @@ fn best_estimate(survey: Survey, neighbors: Neighbors, node: Point) -> Estimate 
   } else {
     from_below
   }
+}
+
+// Terrain can put ground on both sides of the stations' level. A quake's mirror image on the other
+// side then fits too nearly for the coarse grid to tell them apart, so both are tried.
+fn best_estimate(survey: Survey, neighbors: Neighbors, node: Point) -> Estimate {
+  first = settle_unstuck(survey, neighbors, node)
+  if survey.grid.spots.is_empty() { return first }
+
+  level = neighbors.channels.sum(channel => channel.position.z) / F64(neighbors.channels.size)
+  image = survey.grid.confine(Point { ..first.position, z: 2.0 * level - first.position.z })
+  mirrored = settle(survey, neighbors, image)
+  if mirrored.fit(survey, neighbors) > first.fit(survey, neighbors) { mirrored } else { first }
 }
 
 fn Estimate.fit(self, survey: Survey, neighbors: Neighbors) -> F64 {

@@ -1,0 +1,22 @@
+#!/usr/bin/env python3
+"""Checks that a busy swarm is followed up into a summit with no station, from 529 spot heights."""
+import math
+import random
+import re
+
+from synthetic import STATIONS, check_rules, record, run, score, swarm, write
+
+del STATIONS["PEAK"], STATIONS["RIM"]
+write("terrain.csv", "east_km,north_km,elevation_km",
+      [(x, y, max(4 - 0.8 * math.hypot(x, y), 0)) for x in range(-11, 12) for y in range(-11, 12)])
+
+rng = random.Random(1)
+quakes = swarm(rng, 500, 5000, (0, 0, -2.2), (0, 0, -3.2), scatter=0.1)
+truth = record(rng, quakes, 1500, 5000, [("HUT", 1000, 2000)])
+catalog = run("--terrain", "terrain.csv")
+found, false, error = score(quakes, truth, *check_rules(truth, catalog, run("--terrain", "terrain.csv", "--assignments")))
+rise = float(re.search(r"depth +(\S+) ± \S+ km upward", catalog.split("\n\n")[1])[1])
+print(f"{found:.1%} found, {false:.1%} false, {error:.2f} km off, rising {rise} km")
+
+# The arrivals' own errors are worth 0.24 km here, by least squares on the true picks.
+assert found >= 0.98 and false <= 0.01 and error <= 0.3 and abs(rise - 1) < 0.2
