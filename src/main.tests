@@ -477,3 +477,35 @@ test "a quake is put where it is, above or below the stations on a cone" (seed: 
     expect distance(point(x, y, z), real) < 0.1
   })
 }
+
+const one_quake_table = """
+  In no swarm: 1 quake
+  quake  origin time               east km  north km  depth km  stations  arrivals  rms s
+      1  2027-03-01T00:00:10.000Z     0.00      0.00     12.00         5        10  0.000
+
+  """
+
+// Returns the arrivals of a quake that's 12 km under the middle.
+fn deep_quake_rows() -> Text { swarm_rows(stations, [point(0.0, 0.0, 12.0)]) }
+
+// Returns the same rows, each a little later.
+fn delayed(rows: Str, delay: Duration) -> Text {
+  var later = ""
+  for row in rows.lines() {
+    (channel, some(cell)) = row.cut_last(',') else panic("a row has three cells")
+    moment = time.parse(cell) else panic("a row ends with its time")
+    later += "{channel},{time.format(moment + delay)}\n"
+  }
+
+  later
+}
+
+test "a detector that triggers twice gives one quake" with scenarios {
+  rows = deep_quake_rows()
+  with_tool(() => {
+    write_file("arrivals", "{arrival_header}{rows}{delayed(rows, 10ms)}")
+    expect run_command(usual) == CommandResult {
+      stdout: "1 quake from 20 arrivals, with 10 left over (10 repeat triggers)\n\n{one_quake_table}",
+    }
+  })
+}
