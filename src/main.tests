@@ -509,3 +509,25 @@ test "a detector that triggers twice gives one quake" with scenarios {
     }
   })
 }
+
+test "triggers that repeat within 20 ms change nothing but the first line" (seed: u32)
+    with scenarios {
+  var rng = random.new(seed)
+  positions = List.filled_by(3, i => point(0.3 * F64(i), 0.2, 5.0))
+  rows = swarm_rows(stations, positions)
+
+  // Any arrival may be followed by many more, which would also crowd its station.
+  var repeats = ""
+  most = 1 + rng.below(20)
+  for row in rows.lines() {
+    for _ in 0..rng.below(most + 1) { repeats += delayed(row, 1ms * (1 + rng.below(20))) }
+  }
+
+  with_tool(() => {
+    write_file("arrivals", "{arrival_header}{rows}")
+    expected = run_command(usual).stdout
+    write_file("arrivals", "{arrival_header}{repeats}{rows}")
+    expect expected.starts_with("3 quakes ")
+    expect run_command(usual).stdout.lines()[1..] == expected.lines()[1..]
+  })
+}
