@@ -4,8 +4,6 @@
 - **Should a short burst of noise be refused?** Here crowding is averaged over many seconds, so 30
   false detections within one second give two or three false quakes, and a spike on every station at
   once gives a deep one. A shorter average would refuse those, and real quakes that overlap as well.
-- **Are two detections a few milliseconds apart one arrival?** Here they're two, so a detector that
-  triggers twice at most stations gives every quake twice. The alternative is an option to merge them.
 - **Should a quake that's far outside the searched ground be listed?** Here it is, marked `at edge`,
   and often twice: once for its P waves and once for its S. The alternative is to leave such quakes out.
 - **Should stations that stand in one line be refused?** They can't tell a quake's depth from its
@@ -34,6 +32,7 @@
    station was online.
 7. The order of the rows in my files doesn't change the catalog.
 8. Terrain never takes away ground that would be searched without it.
+9. No quake has a repeat trigger.
 
 ## Other rules
 - By default a quake needs 4 stations and 6 arrivals, each within 150 ms of when it's due.
@@ -47,6 +46,11 @@
 - Between candidates with equal support, the one that was found from the earlier arrival wins. An
   accepted quake never gives an arrival back.
 - Rows with the same station, wave and time are one arrival. Rows that differ at all are two.
+- An arrival is a repeat trigger if it comes `--dead-time` or less after the latest usable arrival of
+  the same wave at the same station. A usable arrival is neither a repeat trigger nor during an outage,
+  and one during an outage is never a repeat trigger.
+- A repeat trigger is left over, takes no part in the search or the crowding, and is still listed by
+  `--assignments`. The first line counts them, unless there are none.
 - An outage includes both of its ends.
 - The ground is uniform, so waves go in straight lines. Depths are below sea level, so a quake inside
   the cone has a negative depth.

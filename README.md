@@ -49,6 +49,10 @@ put too deep, often with no mark, and a rising swarm can be printed as sinking. 
 may do, and a few hundred are fine. Stations at nearly one height can't tell a quake above them from
 its mirror image below, even with terrain.
 
+A detector may trigger twice on one wave. So an arrival that comes within `--dead-time` (20ms by
+default, from 0s to 60s) of a usable one of the same wave at the same station is a repeat trigger, and
+is left over. **A long dead time costs real overlapping quakes,** whose waves are then taken for repeats.
+
 ## How it works
 Each arrival is tried against the origins on a coarse underground grid, and the best is refined off
 the grid. A candidate gains support from each arrival that's on time, and loses some for each station
@@ -76,7 +80,7 @@ quakes that pass is tested, and the run would stop if it didn't.
 **Proved,** of the search:
 - It answers for the arrivals that it was given, with the minimum of stations that it was given.
 - Every quake has at least `--min-arrivals` arrivals, each within the tolerance of when it was due.
-- No quake has an arrival that came while its station was offline.
+- No quake has a repeat trigger, or an arrival that came while its station was offline.
 - A station that was offline when either wave was due, give or take the tolerance, isn't counted as
   silent when a candidate's support is added up.
 
@@ -84,8 +88,10 @@ Working out when a wave is due is only tested, and those proofs rely on it. A se
 nothing would satisfy them too, so that quakes are found is only tested.
 
 **Proved,** of the command:
-- Sorting the arrivals that were read loses none, keeps one of each repeat, and gives the same list
-  whatever their order.
+- Sorting the arrivals that were read loses none, keeps one of any that are identical, and gives the
+  same list whatever their order.
+- An arrival is marked as a repeat trigger exactly when its station was online, and it came within
+  `--dead-time` after a usable one of that wave at that station. Marking loses no arrival.
 - The speeds, the tolerance, the minimums, `--max-chance` and the swarm options are passed on as they
   were given, and a run that succeeds prints the report of that search and nothing else.
 - `--assignments` has each arrival once, with the number of the quake that has it, or a blank if none
@@ -105,6 +111,7 @@ The proofs say nothing of a run that panics.
   lowers it only if one of the quake's waves fell in it.
 - That a small quake is still found when a farther station has a stray arrival.
 - That a station in a borehole under another doesn't hide the quakes above it.
+- That repeat triggers don't affect the search or the crowding.
 - That terrain is searched, takes away no ground, and doesn't widen the search.
 - That the quakes under a summit or an outlying station are still found while it's offline.
 - Which quakes make a swarm, its drift, the printed positions and residuals, the cautions and the

@@ -2,10 +2,10 @@
 import parallel
 import ./ledger { ArrivalId, Ledger, Quake, stations_of }
 import ./locate { locate }
-import ./network { Arrival, was_recorded }
+import ./network { Arrival, is_usable }
 import ./search { Scope, Trial, best_node }
 import ./support { is_in_earshot, points_for, support }
-import ./survey { Neighbors, Survey, are_recorded, is_on_time }
+import ./survey { Neighbors, Survey, are_usable, is_on_time }
 
 // A node on the wide grid is only refined if it has this share of the narrow grid's best score.
 // It's under 1 because two grids' nodes miss a quake by different amounts.
@@ -14,12 +14,12 @@ const rival_share = 0.9
 data Candidate { seed: ArrivalId, quake: Quake, support: Int }
 
 // The rules for a quake that the ledger doesn't know of. It has enough arrivals, each came when its
-// wave was due, and none came from a station that was offline.
+// wave was due, and none is a repeat trigger or came from a station that was offline.
 pub spec fn is_sound(survey: Survey, arrivals: [Arrival], quake: Quake) -> Bool {
   quake.picks.size >= survey.min_arrivals and every id in quake.picks {
     id < arrivals.size
       and is_on_time(survey, quake.origin, arrivals[id])
-      and was_recorded(survey.network, arrivals[id])
+      and is_usable(survey.network, arrivals[id])
   }
 }
 
@@ -35,7 +35,7 @@ fn propose(survey: Survey, ledger: Ledger, seed: ArrivalId) -> Candidate? {
   claim if result is some(candidate) { is_sound(survey, ledger.arrivals, candidate.quake) }
 
   arrival = ledger.arrivals[seed]
-  if survey.network.is_glitch(arrival) { return none }
+  if not survey.network.can_use(arrival) { return none }
   neighbors = survey.neighbors(ledger, seed)
   narrow = survey.narrow_at(arrival.time)
   trial = best_node(narrow, neighbors)
@@ -62,7 +62,7 @@ fn candidate_from(
   node: Trial?,
 ) -> Candidate? {
   claim if result is some(candidate)
-      and are_recorded(survey.network, ledger.arrivals, neighbors.channels) {
+      and are_usable(survey.network, ledger.arrivals, neighbors.channels) {
     is_sound(survey, ledger.arrivals, candidate.quake)
   }
 

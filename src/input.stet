@@ -112,7 +112,8 @@ pub fn parse_arrivals(text: Str, stations: [Station]) -> List<Arrival> {
 }
 
 spec fn comes_before(a: Arrival, b: Arrival) -> Bool {
-  (a.time, a.station, Int(a.wave)) < (b.time, b.station, Int(b.wave))
+  (a.time, a.station, Int(a.wave), a.is_repeat_trigger)
+    < (b.time, b.station, Int(b.wave), b.is_repeat_trigger)
 }
 
 fn sorted_without_repeats(take arrivals: List<Arrival>) -> List<Arrival> {
@@ -122,7 +123,9 @@ fn sorted_without_repeats(take arrivals: List<Arrival>) -> List<Arrival> {
     every earlier in 0..later { comes_before(result[earlier], result[later]) }
   }
 
-  arrivals.sort_by(arrival => (arrival.time, arrival.station, Int(arrival.wave)))
+  arrivals.sort_by(
+    arrival => (arrival.time, arrival.station, Int(arrival.wave), arrival.is_repeat_trigger)
+  )
   arrivals.dedup()
   arrivals
 }

@@ -1,7 +1,7 @@
 // Moves a trial origin off the coarse grid, to where it best fits the arrivals.
 import ./ledger { Ledger, Quake }
-import ./network { Origin, Point, distance, seconds, was_recorded }
-import ./survey { Channel, Neighbors, Survey, are_recorded, is_on_time }
+import ./network { Origin, Point, distance, seconds, is_usable }
+import ./survey { Channel, Neighbors, Survey, are_usable, is_on_time }
 
 // The window narrows by this much in each step, so that another quake's arrivals drop out
 // gradually.
@@ -140,8 +140,8 @@ pub fn locate(survey: Survey, ledger: Ledger, neighbors: Neighbors, node: Point)
     id < ledger.arrivals.size and is_on_time(survey, result.origin, ledger.arrivals[id])
   }
 
-  claim if are_recorded(survey.network, ledger.arrivals, neighbors.channels) {
-    every id in result.picks { was_recorded(survey.network, ledger.arrivals[id]) }
+  claim if are_usable(survey.network, ledger.arrivals, neighbors.channels) {
+    every id in result.picks { is_usable(survey.network, ledger.arrivals[id]) }
   }
 
   estimate = best_estimate(survey, neighbors, node)

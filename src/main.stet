@@ -10,6 +10,7 @@ import ./network { Network, Point, Speed }
 import ./report
 import ./survey { Survey, Tolerance }
 import ./swarms { Linking }
+import ./triggers { DeadTime, mark_repeat_triggers }
 
 type StationCount = Int where it >= 3, "has to be at least 3, or a quake can't be located"
 type ArrivalCount = Int where it >= 5, "has to be at least 5, since any 4 arrivals fit"
@@ -25,6 +26,7 @@ data Options {
   p_speed: Speed,                   // speed of the fast wave
   s_speed: Speed,                   // speed of the slow wave
   tolerance: Tolerance = 150ms,     // how early or late an arrival may be
+  dead_time: DeadTime = 20ms,       // ignore a repeat trigger this soon after an arrival
   min_stations: StationCount = 4,   // fewest stations for a quake
   min_arrivals: ArrivalCount = 6,   // fewest arrivals for a quake
   max_chance: Probability = 0.001,  // refuse what stray arrivals would match more often than this
@@ -96,12 +98,14 @@ fn load_survey(options: Options) -> Survey {
 }
 
 fn run(options: Options) -> Text {
-  // The search gets what was read, and the options that were given.
+  // The search gets what was read, with its repeat triggers marked, and the options that were
+  // given.
   claim before associate(survey, arrivals, min_stations) {
     (last load_survey(given) returned loaded
         and identical(given, options)
         and identical(survey, loaded))
-      and (last input.parse_arrivals returned parsed and arrivals == parsed)
+      and (last input.parse_arrivals returned parsed
+        and arrivals == mark_repeat_triggers(survey.network, parsed, options.dead_time))
       and min_stations == options.min_stations
   }
 
@@ -123,10 +127,11 @@ fn run(options: Options) -> Text {
   }
 
   survey = load_survey(options)
-  arrivals = load(options.arrivals.path(), options.arrivals.text(), text => {
+  detections = load(options.arrivals.path(), options.arrivals.text(), text => {
     input.parse_arrivals(text, survey.network.stations)
   })
 
+  arrivals = mark_repeat_triggers(survey.network, detections, options.dead_time)
   ledger = associate(survey, arrivals, options.min_stations)
   if options.assignments { return report.assignments(survey, ledger) }
   linking = Linking {

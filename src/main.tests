@@ -109,6 +109,7 @@ test "a residual is how late an arrival is" with scenarios {
 test "the defaults are those in NOTES.md" with scenarios {
   defaults = [
     ("--tolerance", "150ms"),
+    ("--dead-time", "20ms"),
     ("--min-stations", "4"),
     ("--min-arrivals", "6"),
     ("--max-chance", "0.001"),
@@ -338,6 +339,7 @@ test "bad input is refused, with the file's name" with scenarios {
     expect run_command("stations arrivals -p 5 -s 5").stderr.contains("less than --p-speed")
     expect run_command("stations arrivals -p 5000 -s 2.5").stderr.contains("to 20 km/s")
     expect run_command("{usual} --min-stations 2").stderr.contains("at least 3")
+    expect run_command("{usual} --dead-time 61s").stderr.contains("from 0s to 60s")
     expect run_command("{usual} --max-depth 0")
       == refusal("--max-depth has to be below every station")
 
@@ -507,6 +509,17 @@ test "a detector that triggers twice gives one quake" with scenarios {
     expect run_command(usual) == CommandResult {
       stdout: "1 quake from 20 arrivals, with 10 left over (10 repeat triggers)\n\n{one_quake_table}",
     }
+
+    listed = run_command("{usual} --assignments").stdout.lines()
+    expect listed.size == 21
+    expect listed[1..3]
+      == ["MID,P,2027-03-01T00:00:12.400200Z,1,0.000", "MID,P,2027-03-01T00:00:12.410200Z,,"]
+
+    expect run_command("{usual} --dead-time 0s") == CommandResult {
+      stdout: "2 quakes from 20 arrivals, with 0 left over\n\n"
+        + one_quake_table.replace("1 quake", "2 quakes")
+        + "    2  2027-03-01T00:00:10.010Z     0.00      0.00     12.00         5        10  0.000\n",
+    }
   })
 }
 
@@ -529,5 +542,28 @@ test "triggers that repeat within 20 ms change nothing but the first line" (seed
     write_file("arrivals", "{arrival_header}{repeats}{rows}")
     expect expected.starts_with("3 quakes ")
     expect run_command(usual).stdout.lines()[1..] == expected.lines()[1..]
+  })
+}
+
+test "the dead time runs from the latest usable arrival" with scenarios {
+  // The first is during an outage, and 10 ms before one of the quake's.
+  others = """
+    SOUTH,P,2027-03-01T00:00:13.990Z
+    MID,P,2027-03-01T00:01:40.000Z
+    MID,S,2027-03-01T00:01:40.010Z
+    MID,P,2027-03-01T00:01:40.020Z
+    MID,P,2027-03-01T00:01:40.040Z
+    MID,P,2027-03-01T00:01:40.061Z
+    """
+  first_line =
+    "1 quake from 16 arrivals, with 6 left over (1 from offline stations, 1 repeat trigger)"
+  with_tool(() => {
+    write_file("arrivals", "{arrival_header}{deep_quake_rows()}{others}")
+    write_file(
+      "outages",
+      "station,from,to\nSOUTH,2027-03-01T00:00:13.9Z,2027-03-01T00:00:13.995Z\n",
+    )
+    expect run_command("{usual} --outages outages")
+      == CommandResult { stdout: "{first_line}\n\n{one_quake_table}" }
   })
 }

@@ -34,8 +34,9 @@ pub type Speed = F64 where 0.01 <= it <= 20.0, "has to be from 0.01 to 20 km/s"
 // The ground is taken to be uniform, so each wave travels in a straight line at one speed.
 pub data Network { stations: List<Station>, fast_speed: Speed, slow_speed: Speed }
 
-// `station` is a position in the network's list.
-pub data Arrival { time: Moment, station: Size, wave: Wave }
+// `station` is a position in the network's list. Repeat triggers are marked once all have been
+// read.
+pub data Arrival { time: Moment, station: Size, wave: Wave, is_repeat_trigger: Bool = false }
 
 // Where and when a quake began.
 pub data Origin { position: Point, time: Moment }
@@ -57,6 +58,17 @@ pub fn Network.is_glitch(self, arrival: Arrival) -> Bool {
   claim result == not was_recorded(self, arrival)
 
   not @stations[arrival.station].is_online_at(arrival.time)
+}
+
+pub spec fn is_usable(network: Network, arrival: Arrival) -> Bool {
+  was_recorded(network, arrival) and not arrival.is_repeat_trigger
+}
+
+// Only these arrivals take part in the search and the crowding.
+pub fn Network.can_use(self, arrival: Arrival) -> Bool {
+  claim result == is_usable(self, arrival)
+
+  not @is_glitch(arrival) and not arrival.is_repeat_trigger
 }
 
 // Returns the seconds that a wave takes to go one kilometer.

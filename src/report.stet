@@ -107,7 +107,17 @@ fn edge_caution(count: Int) -> Text {
 
 fn headline(survey: Survey, ledger: Ledger) -> Text {
   glitches = ledger.arrivals.count(arrival => survey.network.is_glitch(arrival))
-  note = if glitches == 0 { "" } else { " ({glitches.with_commas()} from offline stations)" }
+  repeats = ledger.arrivals.count(arrival => arrival.is_repeat_trigger)
+  var reasons = List<Text>()
+  if glitches > 0 {
+    reasons.push("{glitches.with_commas()} from offline stations")
+  }
+
+  if repeats > 0 {
+    reasons.push(repeats.with_noun("repeat trigger", "repeat triggers"))
+  }
+
+  note = if reasons.is_empty() { "" } else { " ({reasons.join(", ")})" }
   "{ledger.quakes.size.with_noun("quake", "quakes")} from "
     + "{ledger.arrivals.size.with_noun("arrival", "arrivals")}, "
     + "with {ledger.leftovers().size.with_commas()} left over{note}\n"

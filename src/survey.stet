@@ -2,7 +2,7 @@
 import ./chance { Probability, arrivals_to_stand_out, pattern_count, stray_chance }
 import ./grid { Grid }
 import ./ledger { ArrivalId, Ledger, Quake }
-import ./network { Arrival, Network, Origin, Point, Wave, seconds, was_recorded }
+import ./network { Arrival, Network, Origin, Point, Wave, seconds, is_usable }
 
 pub type Tolerance = Duration where 1ms <= it <= 60s, "has to be from 1ms to 60s"
 
@@ -75,16 +75,16 @@ pub fn Channel.nearest(self, offset: F64) -> Onset {
   if offset - earlier.offset <= later.offset - offset { earlier } else { later }
 }
 
-pub spec fn are_recorded(network: Network, arrivals: [Arrival], channels: [Channel]) -> Bool {
+pub spec fn are_usable(network: Network, arrivals: [Arrival], channels: [Channel]) -> Bool {
   every channel in channels {
     every onset in channel.onsets {
-      onset.id < arrivals.size and was_recorded(network, arrivals[onset.id])
+      onset.id < arrivals.size and is_usable(network, arrivals[onset.id])
     }
   }
 }
 
-// The seed is the arrival that a search starts from, and its neighbors are the free arrivals that
-// could be from the same quake. They include the seed itself.
+// The seed is the arrival that a search starts from, and its neighbors are the free, usable
+// arrivals that could be from the same quake. They include the seed itself.
 pub data Neighbors {
   seed_time: Moment,
   seed_wave: Wave,
@@ -93,10 +93,10 @@ pub data Neighbors {
   needed: Int,  // No quake can do with fewer of them, though `is_enough` may ask for more.
 }
 
-// The ledger's arrivals have to be in order of time, and the seed can't be a glitch.
+// The ledger's arrivals have to be in order of time, and the seed has to be usable.
 pub fn Survey.neighbors(self, ledger: Ledger, seed_id: ArrivalId) -> Neighbors {
   require seed_id < ledger.arrivals.size, ledger.is_free(seed_id)
-  claim are_recorded(@network, ledger.arrivals, result.channels)
+  claim are_usable(@network, ledger.arrivals, result.channels)
   claim result.needed >= @min_arrivals
 
   seed = ledger.arrivals[seed_id]
@@ -109,12 +109,12 @@ pub fn Survey.neighbors(self, ledger: Ledger, seed_id: ArrivalId) -> Neighbors {
   for id in first..end {
     invariant every _, onsets in by_channel {
       every onset in onsets {
-        onset.id < ledger.arrivals.size and was_recorded(@network, ledger.arrivals[onset.id])
+        onset.id < ledger.arrivals.size and is_usable(@network, ledger.arrivals[onset.id])
       }
     }
 
     arrival = ledger.arrivals[id]
-    if not ledger.is_free(id) or @network.is_glitch(arrival) { continue }
+    if not ledger.is_free(id) or not @network.can_use(arrival) { continue }
     onset = Onset { id, offset: (arrival.time - seed.time).float_seconds() }
     by_channel.get_or_insert((arrival.station, arrival.wave), []).push(onset)
   }
