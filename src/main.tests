@@ -567,3 +567,32 @@ test "the dead time runs from the latest usable arrival" with scenarios {
       == CommandResult { stdout: "{first_line}\n\n{one_quake_table}" }
   })
 }
+
+// Three of these are near the deep quake, and don't hear it.
+const with_three_silent = "{stations}\nX,1,1,0\nY,-2,1,0\nZ,1,-2,0\n"
+
+// Returns an outages file in which these stations are offline for the deep quake.
+fn outages_of(names: [Str]) -> Text {
+  var text = "station,from,to\n"
+  for name in names { text += "{name},2027-03-01T00:00:00Z,2027-03-01T00:01:00Z\n" }
+  text
+}
+
+test "a second --outages adds to the first" with scenarios {
+  expected = """
+    1 quake from 10 arrivals, with 2 left over (2 from offline stations)
+
+    In no swarm: 1 quake
+    quake  origin time               east km  north km  depth km  stations  arrivals  rms s
+        1  2027-03-01T00:00:10.000Z     0.00      0.00     12.00         4         8  0.000
+
+    """
+  with_tool(() => {
+    write_file("stations", with_three_silent)
+    write_file("arrivals", "{arrival_header}{deep_quake_rows()}")
+    write_file("north", outages_of(["X", "Y", "Z"]))
+    write_file("south", outages_of(["SOUTH"]))
+    expect run_command("{usual} --outages north --outages south")
+      == CommandResult { stdout: expected }
+  })
+}
