@@ -596,3 +596,28 @@ test "a second --outages adds to the first" with scenarios {
       == CommandResult { stdout: expected }
   })
 }
+
+test "it makes no difference which file an outage is in" (seed: u32) with scenarios {
+  var rng = random.new(seed), options = ""
+  offline = ["X", "Y", "Z", "SOUTH", "EAST"].filter(_ => rng.chance(0.7))
+  with_tool(() => {
+    write_file("stations", with_three_silent)
+    write_file("arrivals", "{arrival_header}{deep_quake_rows()}")
+    write_file("all", outages_of(offline))
+
+    // A file may have no rows, or repeat another's.
+    homes = offline.map(_ => rng.below(3))
+    for file in 0..3 {
+      var names = List<Str>()
+      for i, name in offline {
+        if homes[i] == file or rng.chance(0.1) { names.push(name) }
+      }
+
+      write_file("part{file}", outages_of(names))
+      options += " --outages part{file}"
+    }
+
+    expected = run_command("{usual} --outages all")
+    expect expected.exit_code == 0 and run_command("{usual}{options}") == expected
+  })
+}
