@@ -25,7 +25,8 @@
 1. No arrival is used for two quakes.
 2. No quake has two P arrivals, or two S arrivals, from one station.
 3. No quake is accepted with too few stations. A station that gave both waves counts once.
-4. A station that was offline never counts against a candidate, by its silence or by where it stands.
+4. A station that was offline never counts against a candidate, by its silence or by where it stands,
+   whichever file says so.
 5. Nothing goes missing: each arrival is in a quake or is left over, and each quake is in the
    catalog once.
 6. Every arrival in a quake came when that quake's wave was due, within the tolerance, and while its
@@ -66,5 +67,4 @@
 - Numbers that look like the wrong unit are refused: an elevation outside -12 to 9 km, any two stations
   or spot heights over 1,000 km apart, and a speed outside 0.01 to 20 km/s.
 - Any bad row, or an unknown station, refuses the whole run. Station names are case-sensitive.
-- If an option is given twice, the last one counts, so all outages have to be in one file. Every
-  `--terrain` file counts.
+- If an option is given twice, the last one counts, but every `--outages` and `--terrain` file does.

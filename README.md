@@ -43,6 +43,8 @@ The files are CSV with a header row. `-p` and `-s` are the two waves' speeds, in
 | outages | `station,from,to` | optional, and a blank time leaves that end open |
 | terrain | `east_km,north_km,elevation_km` | optional spot heights, on the stations' map |
 
+`--outages` and `--terrain` may be given more than once, and every file counts.
+
 **Give `--terrain` if there's ground that's higher than the station nearest to it,** such as a summit
 with no station, or the surface over a borehole. Otherwise that ground isn't searched. A quake in it is
 put too deep, often with no mark, and a rising swarm can be printed as sinking. One row for the summit
@@ -102,7 +104,8 @@ nothing would satisfy them too, so that quakes are found is only tested.
 The proofs say nothing of a run that panics.
 
 **Only tested:**
-- Reading the files, and that the order of the stations' and outages' rows has no effect.
+- Reading the files, that every one counts, and that the order of the stations' and outages' rows has
+  no effect.
 - That `--outages`, `--spacing`, `--margin` and `--max-depth` take effect, and the defaults.
 - The grid search (against trying every node), locations, and which of two candidates wins.
 - That listing a dead station, wherever it stands, leaves each starting arrival with the same

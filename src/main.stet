@@ -21,7 +21,7 @@ type SwarmSize = Int where it >= 3, "has to be at least 3"
 data Options {
   stations: cli.File,               // CSV with the columns station, east_km, north_km, elevation_km
   arrivals: cli.FileOrDash,         // CSV with the columns station, wave, time
-  outages: cli.File?,               // CSV with the columns station, from, to
+  outages: List<cli.File>,          // CSV with the columns station, from, to
   terrain: List<cli.File>,          // CSV with the columns east_km, north_km, elevation_km
   p_speed: Speed,                   // speed of the fast wave
   s_speed: Speed,                   // speed of the slow wave
@@ -76,7 +76,7 @@ fn load_survey(options: Options) -> Survey {
   }
 
   var stations = load(options.stations.path(), options.stations.text(), input.parse_stations)
-  if options.outages is some(file) {
+  for file in options.outages {
     load(file.path(), file.text(), text => input.add_outages(text, edit stations))
   }
 

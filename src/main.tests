@@ -430,6 +430,9 @@ test "a lone borehole station under a spot height doesn't push a quake down" wit
     write_file("terrain", "{terrain_header}-0.3,0,2\n")
     expect run_command("{usual} --terrain terrain") == CommandResult { stdout: expected }
 
+    write_file("more", "{terrain_header}9,9,0\n")
+    expect run_command("{usual} --terrain terrain --terrain more").stdout == expected
+
     write_file("terrain", "{terrain_header}-0.3,0,2\n1,1,1850\n")
     expect run_command("{usual} --terrain terrain")
       == refusal("terrain: elevation_km: has to be from -12 to 9 km, on line 3")
