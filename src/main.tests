@@ -624,3 +624,39 @@ test "it makes no difference which file an outage is in" (seed: u32) with scenar
     expect expected.exit_code == 0 and run_command("{usual}{options}") == expected
   })
 }
+
+const ridge_stations = """
+  station,east_km,north_km,elevation_km
+  A,-9,0,0
+  B,-5,0,1
+  C,0,0,2
+  D,5,0,1
+  E,9,0,0
+  """
+
+test "quakes from stations in line are marked, and their drift is doubted" with scenarios {
+  expected = """
+    5 quakes from 50 arrivals, with 0 left over
+
+    Swarm 1: 5 quakes in 1:00:00
+      from      east 0.00, north 0.00, depth 8.00 km
+      to        east 0.00, north 0.00, depth 4.00 km
+      position  no clear drift (0.00 ± 0.00 km)
+      depth     4.00 ± 0.00 km upward, at 4.000 km/h
+      caution   the drift may be wrong, with 5 quakes from stations in line
+
+    quake  origin time               east km  north km  depth km  stations  arrivals  rms s
+        1  2027-03-01T00:00:10.000Z     0.00      0.00      8.00         5        10  0.000  in line
+        2  2027-03-01T00:15:10.000Z     0.00      0.00      7.00         5        10  0.000  in line
+        3  2027-03-01T00:30:10.000Z     0.00      0.00      6.00         5        10  0.000  in line
+        4  2027-03-01T00:45:10.000Z     0.00      0.00      5.00         5        10  0.000  in line
+        5  2027-03-01T01:00:10.000Z     0.00      0.00      4.00         5        10  0.000  in line
+
+    """
+  positions = List.filled_by(5, i => point(0.0, 0.0, 8.0 - F64(i)))
+  with_tool(() => {
+    write_file("stations", ridge_stations)
+    write_file("arrivals", "{arrival_header}{swarm_rows(ridge_stations, positions)}")
+    expect run_command(usual) == CommandResult { stdout: expected }
+  })
+}
