@@ -57,6 +57,11 @@ fn quake_row(options: Str) -> List<Text> {
   copy words[2..]
 }
 
+fn position_in(row: [Text]) -> Point {
+  [x, y, z] = row[..3].filter_map(word => word.to_float()) else panic("those are numbers")
+  point(x, y, z)
+}
+
 test "the catalog of one quake" with scenarios {
   expected = """
     1 quake from 9 arrivals, with 1 left over
@@ -475,11 +480,7 @@ test "a quake is put where it is, above or below the stations on a cone" (seed: 
     write_file("stations", listed)
     write_file("arrivals", "{arrival_header}{swarm_rows(listed, [real])}")
     write_file("terrain", terrain)
-    [x, y, z] = quake_row("--terrain terrain")[..3].filter_map(word => word.to_float()) else {
-      panic("a row begins with a position")
-    }
-
-    expect distance(point(x, y, z), real) < 0.1
+    expect distance(position_in(quake_row("--terrain terrain")), real) < 0.1
   })
 }
 
@@ -658,5 +659,31 @@ test "quakes from stations in line are marked, and their drift is doubted" with 
     write_file("stations", ridge_stations)
     write_file("arrivals", "{arrival_header}{swarm_rows(ridge_stations, positions)}")
     expect run_command(usual) == CommandResult { stdout: expected }
+  })
+}
+
+test "a quake beside a row of stations is put where it is, or is marked" (seed: u32)
+    with scenarios {
+  var rng = random.new(seed), listed = "station,east_km,north_km,elevation_km\n"
+  angle = 6.3 * rng.float()
+  along = point(angle.cos(), angle.sin(), 0.0)
+  across = point(-along.y, along.x, 0.0)
+
+  // The row has any bearing, and may zigzag a little or a lot.
+  zigzag = rng.choice([0.0, 0.2, 2.0]) else panic("there are three")
+  for i in 0..5 {
+    at = along.scale(4.0 * F64(i - 2)) + across.scale(zigzag * F64(i % 2))
+    listed += "S{i},{at.x},{at.y},{rng.float()}\n"
+  }
+
+  real = across.scale(6.0 * rng.float() - 3.0) + point(0.0, 0.0, 4.0 + 4.0 * rng.float())
+  with_tool(() => {
+    // A station that's well off the line is no help if it gave nothing.
+    write_file("stations", "{listed}FAR,{20.0 * across.x},{20.0 * across.y},0\n")
+    write_file("arrivals", "{arrival_header}{swarm_rows(listed, [real])}")
+    row = quake_row("")
+    is_marked = row.last_items(2) == ["in", "line"]
+    expect is_marked or distance(position_in(row), real) < 0.1
+    expect is_marked == (zigzag < 2.0)
   })
 }
