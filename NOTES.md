@@ -6,8 +6,6 @@
   once gives a deep one. A shorter average would refuse those, and real quakes that overlap as well.
 - **Should a quake that's far outside the searched ground be listed?** Here it is, marked `at edge`,
   and often twice: once for its P waves and once for its S. The alternative is to leave such quakes out.
-- **Should stations that stand in one line be refused?** They can't tell a quake's depth from its
-  distance to either side. Here one position is chosen, with no mark, and it can be kilometers off.
 - **Does an outage lower the number of stations that a quake needs?** SPEC.md says both that too
   few stations refuse a quake and that an offline station never counts against one. Here the
   minimum stays as it is, so with too much of the network down, nothing is accepted.
@@ -64,6 +62,9 @@
   ground that it adds, by being higher or farther out, is searched as well, and a quake there is
   taken only if it's better supported.
 - `--max-depth` has to be below every station, even an offline one, but needn't be below a spot height.
+- A quake is marked `in line` if the stations that gave it arrivals are all at one spot, or all within
+  a twentieth of the farthest pair's distance of the line on the map through that pair. If pairs tie,
+  it's marked if any of them would do. The mark moves no quake, and refuses none.
 - Numbers that look like the wrong unit are refused: an elevation outside -12 to 9 km, any two stations
   or spot heights over 1,000 km apart, and a speed outside 0.01 to 20 km/s.
 - Any bad row, or an unknown station, refuses the whole run. Station names are case-sensitive.

@@ -63,7 +63,9 @@ first, and the leftovers are searched again until they give nothing new.
 
 Drift is the straight line that best fits a swarm, and ± is its 99% margin from the quakes' scatter.
 A quake that's marked `at edge` is at the surface or the limit of the search, and may be beyond it.
-A swarm that has any gets a `caution` line, since its drift may then be wrong by more than the ±.
+One that's marked `in line` was heard only by stations that stand nearly in one line on the map. They
+can't tell which side of them it's on, or its depth from its distance, so it may be kilometers off.
+A swarm gets a `caution` line for each kind of mark, since its drift may be wrong by more than the ±.
 
 A day with a quake every 5 seconds (337,000 arrivals at 10 stations) takes about 40 seconds on four
 cores. Many false detections, a fine `--spacing` or a very wide `--margin` make it much slower.
@@ -117,8 +119,8 @@ The proofs say nothing of a run that panics.
 - That repeat triggers don't affect the search or the crowding.
 - That terrain is searched, takes away no ground, and doesn't widen the search.
 - That the quakes under a summit or an outlying station are still found while it's offline.
-- Which quakes make a swarm, its drift, the printed positions and residuals, the cautions and the
-  first line.
+- Which quakes make a swarm, its drift, the printed positions and residuals, the marks, the
+  cautions and the first line.
 
 On made-up swarms with a quake every 2 to 20 seconds, the tests require that at least 95% of the
 quakes are found, and that at most 4% of those printed are false. It hasn't been tried on real data.

@@ -687,3 +687,20 @@ test "a quake beside a row of stations is put where it is, or is marked" (seed: 
     expect is_marked == (zigzag < 2.0)
   })
 }
+
+test "a swarm's cautions count each kind of mark, and a row can have both" with scenarios {
+  // The station that's off the ridge misses the first quake, and two are below --max-depth.
+  listed = "{ridge_stations}\nOFF,0,20,0\n"
+  rows = swarm_rows(listed, [8.2, 8.1, 7.5].map(depth => point(0.0, 0.0, depth))).lines()
+  with_tool(() => {
+    write_file("stations", listed)
+    write_file("arrivals", "{arrival_header}{(rows[..10] + rows[12..]).join("\n")}")
+    lines = run_command("{usual} --max-depth 8").stdout.lines()
+    expect lines[7..9] == [
+      "  caution   the drift may be wrong, with 2 quakes at an edge",
+      "  caution   the drift may be wrong, with 1 quake from stations in line",
+    ]
+    expect lines[11..].map(line => line[lines[10].size..])
+      == ["  at edge, in line", "  at edge", ""]
+  })
+}

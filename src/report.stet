@@ -3,6 +3,7 @@ import csv
 import time
 import unicode
 import ./drift { Drift, Shift, fit_drift }
+import ./layout { are_in_line }
 import ./ledger { ArrivalId, Ledger, Quake, stations_of }
 import ./network { Origin, Point }
 import ./survey { Survey }
@@ -21,6 +22,12 @@ fn rms_residual(survey: Survey, ledger: Ledger, quake: Quake) -> F64 {
   })
 
   (squares / F64(quake.picks.size)).sqrt()
+}
+
+// Only the stations that gave a quake its arrivals count.
+fn is_in_line(survey: Survey, ledger: Ledger, quake: Quake) -> Bool {
+  heard = stations_of(ledger.arrivals, quake.picks)
+  are_in_line(heard.map(station => survey.network.stations[station].position))
 }
 
 // `index` is the quake's position in the ledger.
@@ -45,7 +52,10 @@ fn quake_row(survey: Survey, ledger: Ledger, index: Size) -> List<Text> {
     "{quake.picks.size}",
     fixed(rms_residual(survey, ledger, quake), 3),
   ]
-  if quake.is_at_edge { row.push("at edge") }
+  var marks = List<Str>()
+  if quake.is_at_edge { marks.push("at edge") }
+  if is_in_line(survey, ledger, quake) { marks.push("in line") }
+  if not marks.is_empty() { row.push(marks.join(", ")) }
   row
 }
 
@@ -99,10 +109,16 @@ fn swarm_summary(origins: [Origin]) -> Text {
   "{count} in {hours_minutes_seconds(drift.span)}\n{describe_drift(drift)}"
 }
 
-// A quake at an edge may really be beyond it, which the drift's margins don't allow for.
-fn edge_caution(count: Int) -> Text {
+fn caution(count: Int, reason: Str) -> Text {
   if count == 0 { return "" }
-  "  caution   the drift may be wrong, with {count.with_noun("quake", "quakes")} at an edge\n"
+  "  caution   the drift may be wrong, with {count.with_noun("quake", "quakes")} {reason}\n"
+}
+
+// A marked quake may really be somewhere else, which the drift's margins don't allow for.
+fn cautions(survey: Survey, ledger: Ledger, members: [Size]) -> Text {
+  at_edge = members.count(member => ledger.quakes[member].is_at_edge)
+  in_line = members.count(member => is_in_line(survey, ledger, ledger.quakes[member]))
+  caution(at_edge, "at an edge") + caution(in_line, "from stations in line")
 }
 
 fn headline(survey: Survey, ledger: Ledger) -> Text {
@@ -126,7 +142,7 @@ fn headline(survey: Survey, ledger: Ledger) -> Text {
 // A part of the catalog. Its members are positions in the ledger.
 data Section { heading: Text, members: List<Size> }
 
-fn sections(ledger: Ledger, linking: Linking) -> List<Section> {
+fn sections(survey: Survey, ledger: Ledger, linking: Linking) -> List<Section> {
   // Each quake is in the catalog once.
   claim every index in 0..ledger.quakes.size {
     result.sum(section => section.members.count(member => member == index)) == 1
@@ -141,9 +157,8 @@ fn sections(ledger: Ledger, linking: Linking) -> List<Section> {
     }
 
     origins = members.map(member => ledger.quakes[member].origin)
-    caution = edge_caution(members.count(member => ledger.quakes[member].is_at_edge))
     parts.push(Section {
-      heading: "Swarm {number + 1}: {swarm_summary(origins)}{caution}",
+      heading: "Swarm {number + 1}: {swarm_summary(origins)}{cautions(survey, ledger, members)}",
       members,
     })
   }
@@ -164,7 +179,7 @@ fn section_text(survey: Survey, ledger: Ledger, section: Section) -> Text {
 
 pub fn catalog(survey: Survey, ledger: Ledger, linking: Linking) -> Text {
   // The text is the headline, each section once and in order, and nothing else.
-  claim if sections(ledger, linking) returns all {
+  claim if sections(survey, ledger, linking) returns all {
     if every section in all { section_text(survey, ledger, section) returns _ } {
       result
         == headline(survey, ledger).bytes
@@ -173,7 +188,7 @@ pub fn catalog(survey: Survey, ledger: Ledger, linking: Linking) -> Text {
   }
 
   var text = headline(survey, ledger)
-  for section in sections(ledger, linking) { text += section_text(survey, ledger, section) }
+  for section in sections(survey, ledger, linking) { text += section_text(survey, ledger, section) }
   text
 }
 
