@@ -1,23 +1,7 @@
 # Notes
 
 ## Open questions
-- **Should a short burst of noise be refused?** Here crowding is averaged over many seconds, so 30
-  false detections within one second give two or three false quakes, and a spike on every station at
-  once gives a deep one. A shorter average would refuse those, and real quakes that overlap as well.
-- **Should a quake that's far outside the searched ground be listed?** Here it is, marked `at edge`,
-  and often twice: once for its P waves and once for its S. The alternative is to leave such quakes out.
-- **Does an outage lower the number of stations that a quake needs?** SPEC.md says both that too
-  few stations refuse a quake and that an offline station never counts against one. Here the
-  minimum stays as it is, so with too much of the network down, nothing is accepted.
-- **Is the ground around an offline station still searched?** Here it is, even if the station never
-  works, since an outage mustn't cost the quakes under it. So listing one can add a quake out there,
-  real or not, and that quake competes for arrivals like any other.
-- **Does each arrival say which wave it is?** Here it has to be marked P (fast) or S (slow), and
-  the mark is believed.
-- **What if a station reports an arrival while it's listed as offline?** Here the outage is believed,
-  so the arrival is left over, and the catalog's first line counts it.
-- **What's a swarm?** Here it's a chain of at least 3 quakes, each within 2 km and an hour of another.
-  Options change all three. Two clusters that come that close are one swarm, with one drift.
+None.
 
 ## Rules that must always hold
 1. No arrival is used for two quakes.
@@ -35,11 +19,14 @@
 
 ## Other rules
 - By default a quake needs 4 stations and 6 arrivals, each within 150 ms of when it's due.
-- It needs more arrivals where they're crowded, so that strays would do as well for only about one
+- An outage doesn't lower those minimums, so with too much of the network down, nothing is accepted.
+- Each arrival has to be marked P (fast) or S (slow), and the mark is believed.
+- A quake needs more arrivals where they're crowded, so that strays would do as well for only about one
   starting arrival in 1,000 (`--max-chance`). A station's crowding is averaged before and after the
   starting arrival, over the time that a slow wave takes to go across and down the ground that's
   searched around their two stations. That's about 13 seconds for the example. A station's
   crowding is left out if it was offline when the quake's wave was due, and gave nothing.
+- A burst of noise that's much shorter than that average isn't refused, so it can give false quakes.
 - A candidate is refused if more stations were silent than half of those that heard it. It's then
   tried again without the farthest that heard it, whose arrivals may be strays, and are left over.
 - Between candidates with equal support, the one that was found from the earlier arrival wins. An
@@ -50,7 +37,8 @@
   and one during an outage is never a repeat trigger.
 - A repeat trigger is left over, takes no part in the search or the crowding, and is still listed by
   `--assignments`. The first line counts them, unless there are none.
-- An outage includes both of its ends.
+- An outage includes both of its ends. It's believed even if the station reports an arrival during it,
+  so that arrival is left over, and the catalog's first line counts it.
 - The ground is uniform, so waves go in straight lines. Depths are below sea level, so a quake inside
   the cone has a negative depth.
 - The surface is as high as the nearest station. One that's offline or buried can only raise it. A
@@ -60,11 +48,16 @@
   silent, doesn't widen the search on the map, and doesn't change how crowding is averaged.
 - A station that's offline at the time of a starting arrival doesn't shape the search from it. The
   ground that it adds, by being higher or farther out, is searched as well, and a quake there is
-  taken only if it's better supported.
+  taken only if it's better supported. That holds even if the station never works, so listing one can
+  add a quake out there, real or not, which competes for arrivals like any other.
+- A quake that's far outside the searched ground is listed, marked `at edge`, and may be listed twice:
+  once for its P waves and once for its S.
 - `--max-depth` has to be below every station, even an offline one, but needn't be below a spot height.
 - A quake is marked `in line` if the stations that gave it arrivals are all at one spot, or all within
   a twentieth of the farthest pair's distance of the line on the map through that pair. If pairs tie,
   it's marked if any of them would do. The mark moves no quake, and refuses none.
+- A swarm is a chain of at least 3 quakes, each within 2 km and an hour of another. Options change all
+  three. Two clusters that come that close are one swarm, with one drift.
 - Numbers that look like the wrong unit are refused: an elevation outside -12 to 9 km, any two stations
   or spot heights over 1,000 km apart, and a speed outside 0.01 to 20 km/s.
 - Any bad row, or an unknown station, refuses the whole run. Station names are case-sensitive.

@@ -70,7 +70,14 @@ A swarm gets a `caution` line for each kind of mark, since its drift may be wron
 A day with a quake every 5 seconds (337,000 arrivals at 10 stations) takes about 40 seconds on four
 cores. Many false detections, a fine `--spacing` or a very wide `--margin` make it much slower.
 While a station is offline, the ground around it is searched separately, which takes about 40% longer,
-or twice as long if it stands far outside the others.
+or twice as long if it stands far outside the others. Terrain of 500 rows takes 10 to 20% longer.
+
+## Limits
+- A burst of noise can give false quakes. Crowding is averaged over many seconds, so 30 false
+  detections within one second can give two or three, and a spike on every station at once a deep one.
+- A quake that's far outside the searched ground is listed `at edge`, and perhaps twice: once for its
+  P waves and once for its S.
+- `--max-depth` has to be below every station, but needn't be below a spot height.
 
 ## What's proved, and what's tested
 **Proved,** of the list of accepted quakes, whatever the search proposes:
@@ -108,7 +115,7 @@ The proofs say nothing of a run that panics.
 **Only tested:**
 - Reading the files, that every one counts, and that the order of the stations' and outages' rows has
   no effect.
-- That `--outages`, `--spacing`, `--margin` and `--max-depth` take effect, and the defaults.
+- That `--outages`, `--terrain`, `--spacing`, `--margin` and `--max-depth` take effect, and the defaults.
 - The grid search (against trying every node), locations, and which of two candidates wins.
 - That listing a dead station, wherever it stands, leaves each starting arrival with the same
   candidate or a better supported one.
