@@ -138,6 +138,20 @@ test "wherever an offline station stands, no candidate has less support for it" 
   }
 }
 
+test "a distant offline station changes no candidate under terrain" (seed: u32) {
+  var rng = random.new(seed)
+  survey = volcano.survey(spots: [point(-1.0, 0.0, -4.0)])
+
+  // The farther stations miss the quake, but have strays that only a longer reach would take in.
+  real = shake(survey.network, origin_at(5.0, rng.normal(), rng.normal(), -rng.float()))[..10]
+  strays = shake(survey.network, origin_at(25.0, 0.0, 0.0, 1.0))[10..]
+  ledger = Ledger(by_time(real + strays), 4)
+  id = rng.below(10)
+  without = propose(survey, ledger, id) else return
+  expect propose(with_dead_station(survey, point(70.0, 0.0, 0.0)), ledger, id) is some(found)
+    and (found == without or found.support > without.support)
+}
+
 test "a quake just under a summit is found while the summit's station is offline" {
   var survey = volcano.survey()
   survey.network.stations[0].outages.push(Outage { from: at_second(5.0), to: at_second(15.0) })

@@ -22,12 +22,17 @@ fn Estimate.due(self, channel: Channel) -> F64 {
   @start + distance(@position, channel.position) * channel.slowness
 }
 
+// Returns how late the channel's nearest arrival is, in seconds.
+fn Estimate.residual(self, channel: Channel) -> F64 {
+  due = @due(channel)
+  channel.nearest(due).offset - due
+}
+
 // Returns an equation for each channel that has an arrival within the window.
 fn Estimate.equations(self, neighbors: Neighbors, window: F64) -> List<Equation> {
   var equations = List<Equation>()
   for channel in neighbors.channels {
-    due = @due(channel)
-    residual = channel.nearest(due).offset - due
+    residual = @residual(channel)
     if residual.abs() >= window { continue }
     gradient = (@position - channel.position).normalize_or_zero().scale(channel.slowness)
     equations.push(Equation { weight: 1.0 - (residual / window).powi(2), residual, gradient })
@@ -123,7 +128,11 @@ fn best_estimate(survey: Survey, neighbors: Neighbors, node: Point) -> Estimate 
   first = settle_unstuck(survey, neighbors, node)
   if survey.grid.spots.is_empty() { return first }
 
-  level = neighbors.channels.sum(channel => channel.position.z) / F64(neighbors.channels.size)
+  // Only the channels that fit count, since an offline station can bring others within reach.
+  fitting =
+    neighbors.channels.filter(channel => first.residual(channel).abs() < last_window(survey))
+  if fitting.is_empty() { return first }
+  level = fitting.sum(channel => channel.position.z) / F64(fitting.size)
   image = survey.grid.confine(Point { ..first.position, z: 2.0 * level - first.position.z })
   mirrored = settle(survey, neighbors, image)
   if mirrored.fit(survey, neighbors) > first.fit(survey, neighbors) { mirrored } else { first }

@@ -1,7 +1,7 @@
 import random
 import ./ledger { Ledger }
 import ./network { Arrival, Wave }
-import ./volcano { by_time, noise, origin_at, random_origin, shake, travel_seconds }
+import ./volcano { by_time, noise, origin_at, point, random_origin, shake, travel_seconds }
 
 // Scores a position in the plain way, against every arrival however far off it is.
 fn plain_score(
@@ -26,11 +26,11 @@ fn plain_score(
 }
 
 fn best_of_every_node(survey: Survey, arrivals: [Arrival], seed: Arrival, needed: Int) -> F64 {
-  last = survey.grid.whole.last
+  Block { first, last } = survey.grid.whole
   var best = 0.0
-  for x in 0..=last[0] {
-    for y in 0..=last[1] {
-      for z in 0..=last[2] {
+  for x in first[0]..=last[0] {
+    for y in first[1]..=last[1] {
+      for z in first[2]..=last[2] {
         position = survey.grid.center(Block { first: [x, y, z], last: [x, y, z] })
         if not survey.grid.is_underground(position) { continue }
         best = max(best, plain_score(survey, arrivals, seed, needed, position))
@@ -43,7 +43,8 @@ fn best_of_every_node(survey: Survey, arrivals: [Arrival], seed: Arrival, needed
 
 test "skipping blocks finds as good a node as trying every one" (seed: u32, quake_count: u8) {
   var rng = random.new(seed)
-  survey = volcano.survey(spacing: 2.0)
+  spots = List.filled(rng.below(2), point(-1.5, 0.0, -7.0))
+  survey = volcano.survey(2.0, spots)
   var arrivals = noise(edit rng, 1 + rng.below(30), 20.0)
   for _ in 0..quake_count % 3 {
     second = 10.0 * rng.float()

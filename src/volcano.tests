@@ -15,7 +15,7 @@ pub fn origin_at(second: F64, x: F64, y: F64, z: F64) -> Origin {
 }
 
 // Station 0 is on the summit, and seven more stand around it, each farther out than the last.
-pub fn survey(spacing: Spacing = 1.0) -> Survey {
+pub fn survey(spacing: Spacing = 1.0, spots: [Point] = []) -> Survey {
   positions = [
     point(0.0, 0.0, -2.0),
     point(2.0, 1.0, -1.5),
@@ -27,7 +27,7 @@ pub fn survey(spacing: Spacing = 1.0) -> Survey {
     point(-1.0, -7.0, -0.1),
   ]
   stations = List.filled_by(positions.size, i => Station { name: "S{i}", position: positions[i] })
-  grid = Grid.around(stations, 2.0, 10.0, spacing) else panic("that's below the stations")
+  grid = Grid.around(stations, 2.0, 10.0, spacing, spots) else panic("that's below the stations")
   network = Network { stations, fast_speed: 5.0, slow_speed: 2.8 }
   Survey { network, grid, tolerance: 150ms, min_arrivals: 6, max_chance: 0.001 }
 }
@@ -41,7 +41,8 @@ pub fn with_dead_station(usual: Survey, position: Point) -> Survey {
     outages: [Outage { from: none, to: none }],
   })
 
-  grid = Grid.around(network.stations, 2.0, 10.0, 1.0) else panic("that's below the stations")
+  grid = Grid.around(network.stations, 2.0, 10.0, 1.0, usual.grid.spots)
+    else panic("that's below the stations")
   Survey { ..usual, network, grid }
 }
 
