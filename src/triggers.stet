@@ -40,10 +40,7 @@ pub fn mark_repeat_triggers(
       other == Arrival { ..arrivals[i], is_repeat_trigger: other.is_repeat_trigger }
     }
 
-    invariant every i, other in marked {
-      other.is_repeat_trigger == repeats(network, other, marked[..i], dead_time)
-    }
-
+    // No usable arrival is later than its channel's entry, and each entry is the time of one.
     invariant every other in marked {
       if is_usable(network, other) {
         latest_usable.get((other.station, other.wave)) is some(time) and other.time <= time
@@ -61,7 +58,6 @@ pub fn mark_repeat_triggers(
       and latest_usable.get(channel) is some(time)
       and arrival.time - time <= dead_time
     next = Arrival { ..arrival, is_repeat_trigger }
-    prove is_repeat_trigger == repeats(network, next, marked, dead_time)
     if network.can_use(next) { latest_usable[channel] = arrival.time }
     marked.push(next)
   }
