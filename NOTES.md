@@ -16,6 +16,10 @@ None.
 7. The order of the rows in my files doesn't change the catalog.
 8. Terrain never takes away ground that would be searched without it.
 9. No quake has a repeat trigger.
+10. Each quake of a swarm is in exactly one of its legs, in order of time, and no leg of a divided
+    swarm has fewer than `--min-leg` quakes.
+11. Legs never change a quake, its arrivals, its swarm or that swarm's own drift.
+12. `--quakes` has each quake once, and agrees with the catalog.
 
 ## Other rules
 - By default a quake needs 4 stations and 6 arrivals, each within 150 ms of when it's due.
@@ -57,7 +61,21 @@ None.
   a twentieth of the farthest pair's distance of the line on the map through that pair. If pairs tie,
   it's marked if any of them would do. The mark moves no quake, and refuses none.
 - A swarm is a chain of at least 3 quakes, each within 2 km and an hour of another. Options change all
-  three. Two clusters that come that close are one swarm, with one drift.
+  three. Two clusters that come that close are one swarm.
+- A leg is a run of a swarm's consecutive quakes: at least `--min-leg` (10 by default, and refused
+  below 3), not all at one moment. Any swarm may also be a single leg. Quakes at one moment are in
+  order of number, and a leg may end between them.
+- A swarm gets the division into legs that costs least, or any one of those that tie. Each leg costs
+  the sum of its quakes' squared distances from where its line is at their times, plus a price. For a
+  swarm of n quakes, that's 2 × ln(n) × the mean squared distance from each quake to the next, but at
+  least 4 km². Marked quakes count like any others.
+- Legs are printed only if there are two or more. Each gets the drift and the cautions that a swarm of
+  just its quakes would.
+- A swarm's last caution counts the stations that gave any of its quakes an arrival, and were offline at
+  the origin times of some of its quakes but not all. So an outage that holds no origin time isn't
+  counted, even if it cost a quake an arrival.
+- `--quakes` counts legs from 1 within each swarm, even an undivided one, and is refused with
+  `--assignments`.
 - Numbers that look like the wrong unit are refused: an elevation outside -12 to 9 km, any two stations
   or spot heights over 1,000 km apart, and a speed outside 0.01 to 20 km/s.
 - Any bad row, or an unknown station, refuses the whole run. Station names are case-sensitive.
