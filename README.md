@@ -14,6 +14,7 @@ Swarm 1: 8 quakes in 1:44:27
   to        east 1.31, north 0.92, depth 2.96 km
   position  1.58 ± 0.63 km to the NE (055°), at 0.909 km/h
   depth     2.99 ± 0.69 km upward, at 1.719 km/h
+  caution   the drift may be wrong, with 1 station offline for part of it
 
 quake  origin time               east km  north km  depth km  stations  arrivals  rms s
     1  2027-01-08T00:00:12.017Z    -0.01      0.04      5.90        10        18  0.021
@@ -66,6 +67,8 @@ A quake that's marked `at edge` is at the surface or the limit of the search, an
 One that's marked `in line` was heard only by stations that stand nearly in one line on the map. They
 can't tell which side of them it's on, or its depth from its distance, so it may be kilometers off.
 A swarm gets a `caution` line for each kind of mark, since its drift may be wrong by more than the ±.
+It also gets one if a station that it used was offline at some of its origin times but not all, since
+losing a station shifts the positions.
 
 A day with a quake every 5 seconds (337,000 arrivals at 10 stations) takes about 40 seconds on four
 cores. Many false detections, a fine `--spacing` or a very wide `--margin` make it much slower.

@@ -704,3 +704,44 @@ test "a swarm's cautions count each kind of mark, and a row can have both" with 
       == ["  at edge, in line", "  at edge", ""]
   })
 }
+
+// Returns the cautions on three deep quakes, at 00:00:10, 00:15:10 and 00:30:10, given these
+// outages on their day. FAR never hears them.
+fn cautions_with(outages: Str) -> List<Text> {
+  rows = swarm_rows(stations, List.filled(3, point(0.0, 0.0, 12.0)))
+  write_file("stations", "{stations}\nFAR,20,0,0\n")
+  write_file("arrivals", "{arrival_header}{rows}")
+  write_file("outages", "station,from,to\n{outages.replace(",00:", ",2027-03-01T00:")}\n")
+  output = run_command("{usual} --outages outages").stdout
+  expect output.contains("\nSwarm 1: 3 quakes in ")
+  output.lines()
+    .filter_map(line => line.strip_prefix("  caution   the drift may be wrong, with "))
+    .map(reason => "{reason}")
+}
+
+test "a swarm is doubted if a station that it used was offline for part of it" with scenarios {
+  with_tool(() => {
+    goes_down_or_comes_up = each(
+      "EAST,00:20:00Z,",
+      "EAST,,00:10:00Z",
+      "EAST,,00:10:00Z\nEAST,00:20:00Z,",
+      "EAST,00:15:09Z,00:15:11Z",  // It's back in time for the waves.
+    )
+    expect cautions_with(goes_down_or_comes_up) == ["1 station offline for part of it"]
+    expect cautions_with("EAST,00:20:00Z,\nWEST,,00:10:00Z")
+      == ["2 stations offline for part of it"]
+  })
+}
+
+test "other outages don't put a swarm in doubt" with scenarios {
+  with_tool(() => {
+    outages = each(
+      "FAR,00:20:00Z,",
+      "EAST,,",
+      "EAST,00:05:00Z,00:10:00Z",
+      "EAST,00:15:11Z,00:16:00Z",  // It misses the waves, but no origin time.
+      "EAST,,00:00:11Z\nEAST,00:15:09Z,00:15:11Z\nEAST,00:30:09Z,",  // It misses every origin time.
+    )
+    expect cautions_with(outages).is_empty()
+  })
+}

@@ -109,16 +109,32 @@ fn swarm_summary(origins: [Origin]) -> Text {
   "{count} in {hours_minutes_seconds(drift.span)}\n{describe_drift(drift)}"
 }
 
-fn caution(count: Int, reason: Str) -> Text {
-  if count == 0 { return "" }
-  "  caution   the drift may be wrong, with {count.with_noun("quake", "quakes")} {reason}\n"
+// Returns the stations that gave any of these quakes an arrival, and were offline as some of them
+// began, but not all.
+fn partly_offline_stations(survey: Survey, ledger: Ledger, members: [Size]) -> List<Size> {
+  picks = members.flat_map(member => ledger.quakes[member].picks)
+  times = members.map(member => ledger.quakes[member].origin.time)
+  stations_of(ledger.arrivals, picks).keys().filter(index => {
+    station = survey.network.stations[index]
+    times.any(moment => station.is_online_at(moment))
+      and times.any(moment => not station.is_online_at(moment))
+  })
 }
 
-// A marked quake may really be somewhere else, which the drift's margins don't allow for.
+fn caution(count: Int, noun: Str, reason: Str) -> Text {
+  if count == 0 { return "" }
+  "  caution   the drift may be wrong, with {count.with_noun(noun, "{noun}s")} {reason}\n"
+}
+
+// A marked quake may really be somewhere else, and losing a station shifts the positions. The
+// drift's margins allow for neither.
 fn cautions(survey: Survey, ledger: Ledger, members: [Size]) -> Text {
   at_edge = members.count(member => ledger.quakes[member].is_at_edge)
   in_line = members.count(member => is_in_line(survey, ledger, ledger.quakes[member]))
-  caution(at_edge, "at an edge") + caution(in_line, "from stations in line")
+  offline = partly_offline_stations(survey, ledger, members).size
+  caution(at_edge, "quake", "at an edge")
+    + caution(in_line, "quake", "from stations in line")
+    + caution(offline, "station", "offline for part of it")
 }
 
 fn headline(survey: Survey, ledger: Ledger) -> Text {
