@@ -6,6 +6,7 @@ import ./associate { associate }
 import ./chance { Probability }
 import ./grid { Extent, Grid, Spacing }
 import ./input
+import ./legs { LegSize }
 import ./network { Network, Point, Speed }
 import ./report
 import ./survey { Survey, Tolerance }
@@ -36,6 +37,7 @@ data Options {
   swarm_distance: Extent = 2.0,     // quakes this close are linked into a swarm
   swarm_gap: Gap = 1h,              // unless they're farther apart in time than this
   min_swarm: SwarmSize = 3,         // fewest quakes for a swarm
+  min_leg: LegSize = 10,            // fewest quakes for a leg of a swarm
   assignments: Bool,                // print each arrival's quake as CSV, in place of the catalog
 } where s_speed < p_speed, "--s-speed has to be less than --p-speed"
 
@@ -119,11 +121,16 @@ fn run(options: Options) -> Text {
   claim if succeeds and not options.assignments {
     last load_survey returned survey
       and last associate returned ledger
-      and result == report.catalog(survey, ledger, Linking {
-        distance_km: options.swarm_distance,
-        gap: options.swarm_gap,
-        min_quakes: options.min_swarm,
-      })
+      and result == report.catalog(
+        survey,
+        ledger,
+        Linking {
+          distance_km: options.swarm_distance,
+          gap: options.swarm_gap,
+          min_quakes: options.min_swarm,
+        },
+        options.min_leg,
+      )
   }
 
   survey = load_survey(options)
@@ -140,7 +147,7 @@ fn run(options: Options) -> Text {
     min_quakes: options.min_swarm,
   }
 
-  report.catalog(survey, ledger, linking)
+  report.catalog(survey, ledger, linking, options.min_leg)
 }
 
 fn report_error(exit_code: u8, message: Str) -> u8 {

@@ -5,6 +5,7 @@ import unicode
 import ./drift { Drift, Shift, fit_drift }
 import ./layout { are_in_line }
 import ./ledger { ArrivalId, Ledger, Quake, stations_of }
+import ./legs { LegSize, divide }
 import ./network { Origin, Point }
 import ./survey { Survey }
 import ./swarms { Linking, group }
@@ -103,10 +104,11 @@ fn describe_drift(drift: Drift) -> Text {
     + "  depth     {describe_shift(drift.vertical(), up_or_down, drift.span)}\n"
 }
 
-fn swarm_summary(origins: [Origin]) -> Text {
+// `note` ends the first line. Quakes at one moment have none, since they're never divided.
+fn drift_summary(origins: [Origin], note: Str) -> Text {
   count = origins.size.with_noun("quake", "quakes")
   drift = fit_drift(origins) else return "{count} at one moment, so it has no drift\n"
-  "{count} in {hours_minutes_seconds(drift.span)}\n{describe_drift(drift)}"
+  "{count} in {hours_minutes_seconds(drift.span)}{note}\n{describe_drift(drift)}"
 }
 
 // Returns the stations that gave any of these quakes an arrival, and were offline as some of them
@@ -137,6 +139,26 @@ fn cautions(survey: Survey, ledger: Ledger, members: [Size]) -> Text {
     + caution(offline, "station", "offline for part of it")
 }
 
+// A swarm and each of its legs are described alike.
+fn describe_quakes(survey: Survey, ledger: Ledger, members: [Size], note: Str) -> Text {
+  origins = members.map(member => ledger.quakes[member].origin)
+  drift_summary(origins, note) + cautions(survey, ledger, members)
+}
+
+fn indented(text: Str) -> Text { text.lines().map(line => "  {line}\n").join("") }
+
+fn describe_swarm(survey: Survey, ledger: Ledger, members: [Size], legs: [List<Size>]) -> Text {
+  if legs.size == 1 { return describe_quakes(survey, ledger, members, "") }
+
+  var text = describe_quakes(survey, ledger, members, ", with {legs.size.with_commas()} legs")
+  for number, leg in legs {
+    note = ", starting {time.format_ms(ledger.quakes[leg[0]].origin.time)}"
+    text += "\n" + indented("Leg {number + 1}: {describe_quakes(survey, ledger, leg, note)}")
+  }
+
+  text
+}
+
 fn headline(survey: Survey, ledger: Ledger) -> Text {
   glitches = ledger.arrivals.count(arrival => survey.network.is_glitch(arrival))
   repeats = ledger.arrivals.count(arrival => arrival.is_repeat_trigger)
@@ -158,13 +180,14 @@ fn headline(survey: Survey, ledger: Ledger) -> Text {
 // A part of the catalog. Its members are positions in the ledger.
 data Section { heading: Text, members: List<Size> }
 
-fn sections(survey: Survey, ledger: Ledger, linking: Linking) -> List<Section> {
+fn sections(survey: Survey, ledger: Ledger, linking: Linking, min_leg: LegSize) -> List<Section> {
   // Each quake is in the catalog once.
   claim every index in 0..ledger.quakes.size {
     result.sum(section => section.members.count(member => member == index)) == 1
   }
 
-  grouping = group(ledger.quakes.map(quake => quake.origin), linking)
+  origins = ledger.quakes.map(quake => quake.origin)
+  grouping = group(origins, linking)
   var parts = List<Section>()
   for number, members in grouping.swarms {
     invariant every index in 0..ledger.quakes.size {
@@ -172,9 +195,9 @@ fn sections(survey: Survey, ledger: Ledger, linking: Linking) -> List<Section> {
         == grouping.swarms[..number].sum(swarm => swarm.count(member => member == index))
     }
 
-    origins = members.map(member => ledger.quakes[member].origin)
+    legs = divide(origins, members, min_leg)
     parts.push(Section {
-      heading: "Swarm {number + 1}: {swarm_summary(origins)}{cautions(survey, ledger, members)}",
+      heading: "Swarm {number + 1}: {describe_swarm(survey, ledger, members, legs)}",
       members,
     })
   }
@@ -193,9 +216,9 @@ fn section_text(survey: Survey, ledger: Ledger, section: Section) -> Text {
   "\n{section.heading}\n{quake_table(survey, ledger, section.members)}"
 }
 
-pub fn catalog(survey: Survey, ledger: Ledger, linking: Linking) -> Text {
+pub fn catalog(survey: Survey, ledger: Ledger, linking: Linking, min_leg: LegSize) -> Text {
   // The text is the headline, each section once and in order, and nothing else.
-  claim if sections(survey, ledger, linking) returns all {
+  claim if sections(survey, ledger, linking, min_leg) returns all {
     if every section in all { section_text(survey, ledger, section) returns _ } {
       result
         == headline(survey, ledger).bytes
@@ -204,7 +227,10 @@ pub fn catalog(survey: Survey, ledger: Ledger, linking: Linking) -> Text {
   }
 
   var text = headline(survey, ledger)
-  for section in sections(survey, ledger, linking) { text += section_text(survey, ledger, section) }
+  for section in sections(survey, ledger, linking, min_leg) {
+    text += section_text(survey, ledger, section)
+  }
+
   text
 }
 

@@ -13,7 +13,7 @@ test compass_point {
 
 test "a swarm that rises in one place" {
   origins = List.filled_by(3, i => origin_at(3600.0 * F64(i), -0.001, 2.0, 6.0 - 1.5 * F64(i)))
-  expect swarm_summary(origins) == """
+  expect drift_summary(origins, "") == """
     3 quakes in 2:00:00
       from      east 0.00, north 2.00, depth 6.00 km
       to        east 0.00, north 2.00, depth 3.00 km
@@ -25,13 +25,13 @@ test "a swarm that rises in one place" {
 
 test "a swarm that sinks to the west" {
   origins = List.filled_by(3, i => origin_at(900.0 * F64(i), -F64(i), 0.0, 1.0 + 0.25 * F64(i)))
-  expect swarm_summary(origins).lines()[3..5] == [
+  expect drift_summary(origins, "").lines()[3..5] == [
     "  position  2.00 ± 0.00 km to the W (270°), at 4.000 km/h",
     "  depth     0.50 ± 0.00 km downward, at 1.000 km/h",
   ]
 }
 
-expect swarm_summary(List.filled(3, origin_at(0.0, 0.0, 0.0, 1.0)))
+expect drift_summary(List.filled(3, origin_at(0.0, 0.0, 0.0, 1.0)), "")
   == "3 quakes at one moment, so it has no drift\n"
 
 test "a swarm's drift is right or is doubted, wherever it leaves the box" (seed: u32) {
@@ -53,7 +53,7 @@ test "a swarm's drift is right or is doubted, wherever it leaves the box" (seed:
   })
 
   ledger = associate(survey, by_time(origins.flat_map(origin => shake(survey.network, origin))), 4)
-  text = catalog(survey, ledger, Linking { distance_km: 2.0, gap: 1h, min_quakes: 3 })
+  text = catalog(survey, ledger, Linking { distance_km: 2.0, gap: 1h, min_quakes: 3 }, 10)
   drift = fit_drift(ledger.quakes.map(quake => quake.origin)) else panic("they're a minute apart")
   is_doubted = text.contains("\n  caution ")
   expect is_doubted or (drift.end - drift.start - outward.scale(2.0)).length() < 0.05
