@@ -39,7 +39,10 @@ data Options {
   min_swarm: SwarmSize = 3,         // fewest quakes for a swarm
   min_leg: LegSize = 10,            // fewest quakes for a leg of a swarm
   assignments: Bool,                // print each arrival's quake as CSV, in place of the catalog
-} where s_speed < p_speed, "--s-speed has to be less than --p-speed"
+  quakes: Bool,                     // print each quake as CSV, in place of the catalog
+}
+  where s_speed < p_speed, "--s-speed has to be less than --p-speed",
+    not (quakes and assignments), "--quakes and --assignments can't both be given"
 
 Options is cli.Cli {
   stations as "STATIONS",
@@ -118,19 +121,20 @@ fn run(options: Options) -> Text {
       and result == report.assignments(survey, ledger)
   }
 
+  spec asked = Linking {
+    distance_km: options.swarm_distance,
+    gap: options.swarm_gap,
+    min_quakes: options.min_swarm,
+  }
+
   claim if succeeds and not options.assignments {
     last load_survey returned survey
       and last associate returned ledger
-      and result == report.catalog(
-        survey,
-        ledger,
-        Linking {
-          distance_km: options.swarm_distance,
-          gap: options.swarm_gap,
-          min_quakes: options.min_swarm,
-        },
-        options.min_leg,
-      )
+      and if options.quakes {
+        result == report.quakes_csv(survey, ledger, asked, options.min_leg)
+      } else {
+        result == report.catalog(survey, ledger, asked, options.min_leg)
+      }
   }
 
   survey = load_survey(options)
@@ -145,6 +149,10 @@ fn run(options: Options) -> Text {
     distance_km: options.swarm_distance,
     gap: options.swarm_gap,
     min_quakes: options.min_swarm,
+  }
+
+  if options.quakes {
+    return report.quakes_csv(survey, ledger, linking, options.min_leg)
   }
 
   report.catalog(survey, ledger, linking, options.min_leg)

@@ -326,7 +326,7 @@ test "the order of the rows has no effect" (seed: u8) with scenarios {
     """
   with_tool(() => {
     var rng = random.new(seed)
-    options = "{usual} --outages outages {each("", "--assignments")}"
+    options = "{usual} --outages outages {each("", "--assignments", "--quakes")}"
     write_file("arrivals", tied)
     write_file("outages", outages)
     expected = run_command(options)
@@ -1002,5 +1002,54 @@ test "a station that goes down between two legs puts only the swarm in doubt" wi
     write_quakes(takeoff() + List.filled_by(3, i => (800 + 10 * i, point(2.0, 2.0, 5.0))))
     write_file("outages", "station,from,to\nG,2027-03-01T09:20:00Z,2027-03-01T13:25:00Z\n")
     expect descriptions("--outages outages") == expected
+  })
+}
+
+test "--quakes has a row for each quake, with its swarm and leg" with scenarios {
+  expected = """
+    quake,time,east_km,north_km,depth_km,stations,arrivals,rms_s,at_edge,in_line,swarm,leg
+    1,2027-03-01T00:00:10.000Z,0.00,0.00,6.00,7,14,0.000,0,0,1,1
+    2,2027-03-01T00:05:10.002Z,-4.00,0.00,7.00,7,14,0.000,0,0,2,1
+    3,2027-03-01T00:10:10.004Z,0.60,0.00,6.00,7,14,0.000,0,0,1,1
+    4,2027-03-01T00:20:10.006Z,1.20,0.00,6.00,7,14,0.000,0,0,1,1
+    5,2027-03-01T00:30:10.008Z,-4.00,0.00,7.00,7,14,0.000,0,0,2,1
+    6,2027-03-01T00:30:10.010Z,1.80,0.00,6.00,7,14,0.000,0,0,1,1
+    7,2027-03-01T00:40:10.012Z,2.40,0.00,6.00,7,14,0.000,0,0,1,1
+    8,2027-03-01T00:50:10.014Z,2.40,0.00,6.00,7,14,0.000,0,0,1,2
+    9,2027-03-01T00:55:10.016Z,-4.00,0.00,7.00,7,14,0.000,0,0,2,1
+    10,2027-03-01T01:00:10.018Z,1.80,0.00,6.00,7,14,0.000,0,0,1,2
+    11,2027-03-01T01:10:10.020Z,1.20,0.00,6.00,7,14,0.000,0,0,1,2
+    12,2027-03-01T01:20:10.022Z,0.60,0.00,6.00,7,14,0.000,0,0,1,2
+    13,2027-03-01T01:30:10.024Z,0.00,0.00,6.00,7,14,0.000,0,0,1,2
+    14,2027-03-01T03:20:10.026Z,0.00,0.00,5.00,5,10,0.000,0,1,,
+
+    """
+  beside = [5, 30, 55].map(minute => (minute, point(-4.0, 0.0, 7.0)))
+  quakes = beside + out_and_back(0, 0.6) + [(200, point(0.0, 0.0, 5.0))]
+  with_tool(() => {
+    write_quakes(quakes.sorted_by(quake => quake.0))
+    write_file("outages", "station,from,to\nF,2027-03-01T02:30:00Z,\nG,2027-03-01T02:30:00Z,\n")
+    expect run_command("{usual} --outages outages --min-leg 5 --quakes")
+      == CommandResult { stdout: expected }
+  })
+}
+
+test "--quakes marks a quake at an edge, and has only its header if there's no quake"
+    with scenarios {
+  header =
+    "quake,time,east_km,north_km,depth_km,stations,arrivals,rms_s,at_edge,in_line,swarm,leg\n"
+  with_tool(() => {
+    expect run_command("{usual} --quakes --max-depth 11.8").stdout.ends_with(",1,0,,\n")
+
+    write_file("arrivals", arrival_header)
+    expect run_command("{usual} --quakes") == CommandResult { stdout: header }
+  })
+}
+
+test "--quakes is refused with --assignments" with scenarios {
+  with_tool(() => {
+    refused = run_command("{usual} --quakes --assignments")
+    expect refused.exit_code == 2 and refused.stdout == ""
+    expect refused.stderr.contains("--quakes and --assignments can't both be given")
   })
 }

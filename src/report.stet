@@ -288,3 +288,55 @@ pub fn assignments(survey: Survey, ledger: Ledger) -> Text {
 
   writer.take_text()
 }
+
+// A quake's swarm, and its leg in that swarm. Both count from 0.
+data Membership { swarm: Size, leg: Size }
+
+// Returns one for each quake, which is none if it's in no swarm.
+fn memberships(ledger: Ledger, linking: Linking, min_leg: LegSize) -> List<Membership?> {
+  origins = ledger.quakes.map(quake => quake.origin)
+  var found: List<Membership?> = List.filled(origins.size, none)
+  for swarm, members in group(origins, linking).swarms {
+    for leg, quakes in divide(origins, members, min_leg) {
+      for index in quakes { found[index] = Membership { swarm, leg } }
+    }
+  }
+
+  found
+}
+
+const quake_columns: List<Text> = [
+  "quake", "time", "east_km", "north_km", "depth_km", "stations", "arrivals", "rms_s", "at_edge",
+  "in_line", "swarm", "leg",
+]
+
+fn quake_csv_row(
+  survey: Survey,
+  ledger: Ledger,
+  index: Size,
+  membership: Membership?,
+) -> List<Text> {
+  require index < ledger.quakes.size
+
+  quake = ledger.quakes[index]
+  var row = quake_row(survey, ledger, index)
+  row.truncate(8)  // The table has the marks in words.
+  row.append(["{Int(quake.is_at_edge)}", "{Int(is_in_line(survey, ledger, quake))}", "", ""])
+  if membership is some(within) {
+    row[10] = "{within.swarm + 1}"
+    row[11] = "{within.leg + 1}"
+  }
+
+  row
+}
+
+// Returns CSV with a row for each quake.
+pub fn quakes_csv(survey: Survey, ledger: Ledger, linking: Linking, min_leg: LegSize) -> Text {
+  var writer = csv.Writer.for_programs(',', line_ending: :lf)
+  writer.write_row(quake_columns)
+  for index, membership in memberships(ledger, linking, min_leg) {
+    writer.write_row(quake_csv_row(survey, ledger, index, membership))
+  }
+
+  writer.take_text()
+}
