@@ -47,22 +47,37 @@ fn Sums.miss(self) -> F64 {
   scatter - (@products - @offsets.scale(@times * share)).length_squared() / spread
 }
 
-fn can_be_leg(run: [Origin], min_leg: LegSize) -> Bool {
-  run.size >= min_leg and run[0].time != run[run.size - 1].time
+// Returns true if the quakes from `start` to `end` can be a leg, and so can those before them. The
+// earlier ones needn't be one leg, but if they can't be, they can't be several either.
+fn can_cut(swarm: [Origin], start: Size, end: Size, min_leg: LegSize) -> Bool {
+  start >= min_leg
+    and end - start >= min_leg
+    and swarm[0].time != swarm[start - 1].time
+    and swarm[start].time != swarm[end - 1].time
 }
 
 // The cheapest way to divide a swarm's first so many quakes.
 data Division { cost: F64, last_start: Size }
 
-// Tries each start for the last leg of `run`. `shorter[n]` is the answer for its first n quakes.
-fn cheapest_division(run: [Origin], shorter: [Division], price: F64, min_leg: LegSize) -> Division {
-  require run.size >= 1, shorter.size == run.size
+// Tries each start for a last leg that stops at `end`. `shorter[n]` divides the first n quakes.
+fn cheapest_division(
+  swarm: [Origin],
+  end: Size,
+  shorter: [Division],
+  price: F64,
+  min_leg: LegSize,
+) -> Division {
+  require 1 <= end <= swarm.size, shorter.size == end
+  claim result.last_start == 0 or can_cut(swarm, result.last_start, end, min_leg)
 
-  latest = run[run.size - 1]
+  latest = swarm[end - 1]
   var sums = Sums {}, best = Division { cost: F64.infinity(), last_start: 0 }
-  for start, origin in reverse run {
-    sums.add((origin.time - latest.time).float_seconds(), origin.position - latest.position)
-    if start == 0 or (can_be_leg(run[..start], min_leg) and can_be_leg(run[start..], min_leg)) {
+  for start in reverse 0..end {
+    sums.add(
+      (swarm[start].time - latest.time).float_seconds(),
+      swarm[start].position - latest.position,
+    )
+    if start == 0 or can_cut(swarm, start, end, min_leg) {
       cost = shorter[start].cost + sums.miss() + price
       if cost <= best.cost { best = Division { cost, last_start: start } }
     }
@@ -71,20 +86,40 @@ fn cheapest_division(run: [Origin], shorter: [Division], price: F64, min_leg: Le
   best
 }
 
+// It has enough quakes, and they aren't all at one moment.
+spec fn is_full_leg(origins: [Origin], leg: [Size], min_leg: LegSize) -> Bool {
+  leg.size >= min_leg and origins[leg[0]].time != origins[leg[leg.size - 1]].time
+}
+
 // Returns the legs that cost least. A swarm's members are positions in `origins`, in order of time,
 // and so are each leg's.
 pub fn divide(origins: [Origin], members: [Size], min_leg: LegSize) -> List<List<Size>> {
+  // Each quake is in exactly one leg, and they keep their order.
+  claim result.size >= 1 and result.flat_map(leg => leg) == members
+
+  // Only an undivided swarm can have a leg that falls short.
+  claim result.size == 1 or every leg in result { is_full_leg(origins, leg, min_leg) }
+
   if members.size / 2 < min_leg { return [copy members] }
 
   swarm = members.map(member => origins[member])
   price = leg_price(swarm)
   var divisions: List<Division> = [Division { cost: 0.0, last_start: 0 }]
   for last in 0..swarm.size {
-    divisions.push(cheapest_division(swarm[..last + 1], divisions, price, min_leg))
+    invariant every count, division in divisions {
+      division.last_start == 0 or can_cut(swarm, division.last_start, count, min_leg)
+    }
+
+    divisions.push(cheapest_division(swarm, last + 1, divisions, price, min_leg))
   }
 
   var legs = List<List<Size>>(), end = members.size
   while end > 0 {
+    invariant end <= members.size and legs.flat_map(leg => leg) == members[end..]
+    invariant legs.is_empty() or end == 0 or is_full_leg(origins, members[..end], min_leg)
+    invariant (end == 0 and legs.size == 1)
+      or every leg in legs { is_full_leg(origins, leg, min_leg) }
+
     start = divisions[end].last_start
     legs.insert(0, copy members[start..end])
     end = start

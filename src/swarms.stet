@@ -31,17 +31,25 @@ fn chain_labels(origins: [Origin], linking: Linking) -> List<Size> {
   chains.labels(origins.size)
 }
 
+pub spec fn is_ascending_below(members: [Size], limit: Int) -> Bool {
+  (every member in members { member < limit })
+    and every i in 1..members.size { members[i - 1] < members[i] }
+}
+
 // Swarms come in the order that they began, and every list is in order of time.
 pub fn group(origins: [Origin], linking: Linking) -> Grouping {
   require origins.map(origin => origin.time).is_sorted()
   claim every quake in 0..origins.size { result.count_of(quake) == 1 }
   claim every swarm in result.swarms { swarm.size >= linking.min_quakes }
+  claim every swarm in result.swarms { is_ascending_below(swarm, origins.size) }
 
   var chains = Map<Size, List<Size>>()
   for quake, label in chain_labels(origins, linking) {
     invariant every other in 0..origins.size {
       chains.values().sum(chain => chain.count(member => member == other)) == Int(other < quake)
     }
+
+    invariant every _, chain in chains { is_ascending_below(chain, quake) }
 
     chains.get_or_insert(label, []).push(quake)
   }
