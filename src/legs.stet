@@ -4,6 +4,9 @@ import ./network { Origin, Point }
 // A drift can't be worked out from fewer quakes.
 pub type LegSize = Int where it >= 3, "has to be at least 3"
 
+// A swarm's legs. Each is a list of positions in the list of origins, in order of time.
+pub type Legs = List<List<Size>>
+
 const least_price_km2 = 4.0
 
 // What each leg costs besides its miss. It grows with the scatter, so that scatter makes no legs.
@@ -91,9 +94,8 @@ spec fn is_full_leg(origins: [Origin], leg: [Size], min_leg: LegSize) -> Bool {
   leg.size >= min_leg and origins[leg[0]].time != origins[leg[leg.size - 1]].time
 }
 
-// Returns the legs that cost least. A swarm's members are positions in `origins`, in order of time,
-// and so are each leg's.
-pub fn divide(origins: [Origin], members: [Size], min_leg: LegSize) -> List<List<Size>> {
+// Returns the legs that cost least. A swarm's members are positions in `origins`, in order of time.
+pub fn divide(origins: [Origin], members: [Size], min_leg: LegSize) -> Legs {
   // Each quake is in exactly one leg, and they keep their order.
   claim result.size >= 1 and result.flat_map(leg => leg) == members
 

@@ -94,7 +94,7 @@ fn every_division(quakes: [Origin]) -> List<List<List<Origin>>> {
 // Returns a scattered swarm that changes course now and then. Some of its quakes share a moment.
 fn wandering_swarm(edit rng: random.Rng) -> List<Origin> {
   var swarm = List<Origin>(), second = 0.0, center = Point.zero(), step = Point.zero()
-  (scatter, tie_chance) = (0.5 * rng.float(), 0.7 * rng.float())
+  (scatter, tie_chance) = (0.5 * rng.float(), rng.float())
   for _ in 0..3 + rng.below(18) {
     if rng.chance(0.3) { step = point(rng.normal(), rng.normal(), rng.normal()) }
     if not rng.chance(tie_chance) { second += 600.0 * rng.float() }

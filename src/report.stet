@@ -5,7 +5,7 @@ import unicode
 import ./drift { Drift, Shift, fit_drift }
 import ./layout { are_in_line }
 import ./ledger { ArrivalId, Ledger, Quake, stations_of }
-import ./legs { LegSize, divide }
+import ./legs { LegSize, Legs, divide }
 import ./network { Origin, Point }
 import ./survey { Survey }
 import ./swarms { Linking, group }
@@ -147,7 +147,7 @@ fn describe_quakes(survey: Survey, ledger: Ledger, members: [Size], note: Str) -
 
 fn indented(text: Str) -> Text { text.lines().map(line => "  {line}\n").join("") }
 
-fn describe_swarm(survey: Survey, ledger: Ledger, members: [Size], legs: [List<Size>]) -> Text {
+fn describe_swarm(survey: Survey, ledger: Ledger, members: [Size], legs: Legs) -> Text {
   if legs.size == 1 { return describe_quakes(survey, ledger, members, "") }
 
   var text = describe_quakes(survey, ledger, members, ", with {legs.size.with_commas()} legs")
@@ -177,6 +177,8 @@ fn headline(survey: Survey, ledger: Ledger) -> Text {
     + "with {ledger.leftovers().size.with_commas()} left over{note}\n"
 }
 
+fn all_origins(ledger: Ledger) -> List<Origin> { ledger.quakes.map(quake => quake.origin) }
+
 // A part of the catalog. Its members are positions in the ledger.
 data Section { heading: Text, members: List<Size> }
 
@@ -186,7 +188,17 @@ fn sections(survey: Survey, ledger: Ledger, linking: Linking, min_leg: LegSize) 
     result.sum(section => section.members.count(member => member == index)) == 1
   }
 
-  origins = ledger.quakes.map(quake => quake.origin)
+  // The swarms are those that were grouped without regard to legs.
+  claim every number, members in group(all_origins(ledger), linking).swarms {
+    number < result.size and result[number].members == members
+  }
+
+  // `--quakes` has the same swarms, with the same numbers.
+  claim every number, legs in divided_swarms(ledger, linking, min_leg) {
+    number < result.size and result[number].members == legs.flat_map(leg => leg)
+  }
+
+  origins = all_origins(ledger)
   grouping = group(origins, linking)
   var parts = List<Section>()
   for number, members in grouping.swarms {
@@ -289,16 +301,46 @@ pub fn assignments(survey: Survey, ledger: Ledger) -> Text {
   writer.take_text()
 }
 
+fn divided_swarms(ledger: Ledger, linking: Linking, min_leg: LegSize) -> List<Legs> {
+  origins = all_origins(ledger)
+  group(origins, linking).swarms.map(members => divide(origins, members, min_leg))
+}
+
 // A quake's swarm, and its leg in that swarm. Both count from 0.
 data Membership { swarm: Size, leg: Size }
 
-// Returns one for each quake, which is none if it's in no swarm.
-fn memberships(ledger: Ledger, linking: Linking, min_leg: LegSize) -> List<Membership?> {
-  origins = ledger.quakes.map(quake => quake.origin)
-  var found: List<Membership?> = List.filled(origins.size, none)
-  for swarm, members in group(origins, linking).swarms {
-    for leg, quakes in divide(origins, members, min_leg) {
-      for index in quakes { found[index] = Membership { swarm, leg } }
+// Each quake that's given a swarm and a leg is in that leg.
+spec fn are_right(found: [Membership?], swarms: [Legs]) -> Bool {
+  every index, membership in found {
+    if membership is some(within) {
+      within.swarm < swarms.size
+        and within.leg < swarms[within.swarm].size
+        and swarms[within.swarm][within.leg].has(index)
+    }
+  }
+}
+
+spec fn are_covered(found: [Membership?], legs: [List<Size>]) -> Bool {
+  every leg in legs {
+    every index in leg { index < found.size and found[index] is not none }
+  }
+}
+
+// Returns one for each of `count` quakes, which is none if it's in no swarm.
+fn memberships(count: Size, swarms: [Legs]) -> List<Membership?> {
+  claim result.size == count and are_right(result, swarms)
+  claim every legs in swarms { are_covered(result, legs) }
+
+  var found: List<Membership?> = List.filled(count, none)
+  for swarm, legs in swarms {
+    invariant are_right(found, swarms)
+      and every done in swarms[..swarm] { are_covered(found, done) }
+
+    for leg, members in legs {
+      invariant are_right(found, swarms) and are_covered(found, legs[..leg])
+      invariant every done in swarms[..swarm] { are_covered(found, done) }
+
+      for index in members { found[index] = Membership { swarm, leg } }
     }
   }
 
@@ -317,6 +359,11 @@ fn quake_csv_row(
   membership: Membership?,
 ) -> List<Text> {
   require index < ledger.quakes.size
+  claim result.size == 12 and result[..8] == quake_row(survey, ledger, index)[..8]
+  claim match membership {
+    some(within) => result[10] == "{within.swarm + 1}" and result[11] == "{within.leg + 1}"
+    none => result[10] == "" and result[11] == ""
+  }
 
   quake = ledger.quakes[index]
   var row = quake_row(survey, ledger, index)
@@ -332,10 +379,29 @@ fn quake_csv_row(
 
 // Returns CSV with a row for each quake.
 pub fn quakes_csv(survey: Survey, ledger: Ledger, linking: Linking, min_leg: LegSize) -> Text {
+  // The text is the header, each quake's row once and in order, and nothing else.
+  claim if memberships(ledger.quakes.size, divided_swarms(ledger, linking, min_leg)) returns all {
+    if every index in 0..ledger.quakes.size {
+      quake_csv_row(survey, ledger, index, all[index]) returns _
+    } {
+      result
+        == csv_line(quake_columns) + range_list(0, ledger.quakes.size)
+          .flat_map(index => csv_line(quake_csv_row(survey, ledger, index, all[index])))
+    }
+  }
+
+  found = memberships(ledger.quakes.size, divided_swarms(ledger, linking, min_leg))
   var writer = csv.Writer.for_programs(',', line_ending: :lf)
   writer.write_row(quake_columns)
-  for index, membership in memberships(ledger, linking, min_leg) {
-    writer.write_row(quake_csv_row(survey, ledger, index, membership))
+  for index in 0..ledger.quakes.size {
+    invariant writer.pending_text()
+      == csv_line(quake_columns) + range_list(0, index)
+        .flat_map(done => csv_line(quake_csv_row(survey, ledger, done, found[done])))
+    invariant not writer.escapes_formulas()
+      and writer.separator_byte() == ','
+      and writer.row_ending() == :lf
+
+    writer.write_row(quake_csv_row(survey, ledger, index, found[index]))
   }
 
   writer.take_text()
