@@ -1,7 +1,8 @@
 # quakeswarm
 
 Sorts the wave arrivals from a volcano's stations into earthquakes, even where their waves
-interleave, and prints them as swarms, with each swarm's drift in position and depth.
+interleave, and prints them as swarms, with each swarm's drift in position and depth. A swarm that
+stalls, turns or takes off is divided into legs.
 
     stet build -o tmp/quakeswarm
     tmp/quakeswarm examples/stations.csv examples/arrivals.csv --outages examples/outages.csv -p 5 -s 2.8
@@ -31,8 +32,41 @@ quake  origin time               east km  north km  depth km  stations  arrivals
     6  2027-01-08T00:50:21.058Z    -4.08     -2.94      8.15         9        16  0.030
 ```
 
-`--assignments` prints each arrival's quake as CSV instead, and `--help` lists the other options.
-It exits with 2 for bad input, and with 3 if the output couldn't be written.
+`--assignments` prints each arrival's quake as CSV instead, or `--quakes` prints each quake, for
+plotting. `--help` lists the other options. It exits with 2 for bad input, and with 3 if the output
+couldn't be written.
+
+## Legs
+One straight line can hide a change, so each leg has its own drift and cautions. This swarm sat at
+8 km for nine hours, and then rose at 5 km/h:
+
+    Swarm 1: 22 quakes in 10:24:00, with 2 legs
+      from      east 0.00, north 0.00, depth 9.06 km
+      to        east 0.00, north 0.00, depth 5.64 km
+      position  no clear drift (0.00 ± 0.00 km)
+      depth     3.42 ± 2.41 km upward, at 0.329 km/h
+
+      Leg 1: 12 quakes in 9:10:00, starting 2027-03-01T00:00:10.000Z
+        from      east 0.00, north 0.00, depth 8.00 km
+        to        east 0.00, north 0.00, depth 8.00 km
+        position  no clear drift (0.00 ± 0.00 km)
+        depth     no clear drift (0.00 ± 0.00 km)
+
+      Leg 2: 10 quakes in 0:54:00, starting 2027-03-01T09:30:10.024Z
+        from      east 0.00, north 0.00, depth 7.50 km
+        to        east 0.00, north 0.00, depth 3.00 km
+        position  no clear drift (0.00 ± 0.00 km)
+        depth     4.50 ± 0.00 km upward, at 5.000 km/h
+
+A leg has at least `--min-leg` consecutive quakes (10 by default). A swarm is divided only where that
+fits it better than its scatter would explain, and NOTES.md has the exact rule. **A small change, or one
+with fewer than `--min-leg` quakes so far, may be missed or understated.**
+
+`--quakes` has the table's cells, each mark as 1 or 0, and the quake's swarm and leg. Legs count from 1
+within each swarm, and both cells are blank for a quake that's in no swarm.
+
+    quake,time,east_km,north_km,depth_km,stations,arrivals,rms_s,at_edge,in_line,swarm,leg
+    1,2027-03-01T00:00:10.000Z,0.00,0.00,8.00,7,14,0.000,0,0,1,1
 
 ## Input
 The files are CSV with a header row. `-p` and `-s` are the two waves' speeds, in km/s.
@@ -74,8 +108,13 @@ A day with a quake every 5 seconds (337,000 arrivals at 10 stations) takes about
 cores. Many false detections, a fine `--spacing` or a very wide `--margin` make it much slower.
 While a station is offline, the ground around it is searched separately, which takes about 40% longer,
 or twice as long if it stands far outside the others. Terrain of 500 rows takes 10 to 20% longer.
+Dividing a swarm of 17,000 quakes into legs adds about a second. That grows with the square of its
+size, to about 25 seconds for 85,000.
 
 ## Limits
+- Legs may miss or understate a change that's small, or has fewer than `--min-leg` quakes so far.
+- Losing a station can shift the positions enough to start a leg. Only the swarm gets the caution then,
+  if the network didn't change within either leg.
 - A burst of noise can give false quakes. Crowding is averaged over many seconds, so 30 false
   detections within one second can give two or three, and a spike on every station at once a deep one.
 - A quake that's far outside the searched ground is listed `at edge`, and perhaps twice: once for its
@@ -106,12 +145,18 @@ nothing would satisfy them too, so that quakes are found is only tested.
   same list whatever their order.
 - An arrival is marked as a repeat trigger exactly when its station was online, and it came within
   `--dead-time` after a usable one of that wave at that station. Marking loses no arrival.
-- The speeds, the tolerance, the minimums, `--max-chance` and the swarm options are passed on as they
-  were given, and a run that succeeds prints the report of that search and nothing else.
+- The speeds, the tolerance, the minimums, `--max-chance`, `--min-leg` and the swarm options are passed
+  on as they were given, and a run that succeeds prints the report of that search and nothing else.
 - `--assignments` has each arrival once, with the number of the quake that has it, or a blank if none
   does.
 - The catalog's tables are given each quake once, with that same number, its time, and its counts of
   stations and arrivals. Quakes are numbered in order of time. Laying out a table is only tested.
+- Dividing a swarm puts each of its quakes in exactly one leg, in order of time. No leg of a divided
+  swarm has fewer than `--min-leg` quakes, or has them all at one moment.
+- Legs don't change which quakes are in a swarm's table.
+- `--quakes` has each quake once, in order, with the same first eight cells as the table. Its swarm is
+  the one whose table has it, its leg is the one that dividing put it in, and both are blank if it's in
+  no swarm. That the catalog prints those same legs and marks is only tested.
 
 The proofs say nothing of a run that panics.
 
@@ -131,6 +176,8 @@ The proofs say nothing of a run that panics.
 - That the quakes under a summit or an outlying station are still found while it's offline.
 - Which quakes make a swarm, its drift, the printed positions and residuals, the marks, the
   cautions and the first line.
+- That the division into legs costs least (against trying every one), how legs are printed, and that
+  they leave the swarm's own drift as it was.
 
 On made-up swarms with a quake every 2 to 20 seconds, the tests require that at least 95% of the
 quakes are found, and that at most 4% of those printed are false. It hasn't been tried on real data.
