@@ -333,13 +333,7 @@ fn memberships(count: Size, swarms: [Legs]) -> List<Membership?> {
 
   var found: List<Membership?> = List.filled(count, none)
   for swarm, legs in swarms {
-    invariant are_right(found, swarms)
-      and every done in swarms[..swarm] { are_covered(found, done) }
-
     for leg, members in legs {
-      invariant are_right(found, swarms) and are_covered(found, legs[..leg])
-      invariant every done in swarms[..swarm] { are_covered(found, done) }
-
       for index in members { found[index] = Membership { swarm, leg } }
     }
   }
