@@ -1,14 +1,16 @@
 # Notes
 
 ## Open questions
-None.
+- Should `--require` refuse a candidate while that station is offline? The ticket doesn't mention outages,
+  and rule 4 says that an offline station never counts against a candidate. So it doesn't: an offline
+  station hasn't missed anything. The cost is that gusts can be listed during its outage.
 
 ## Rules that must always hold
 1. No arrival is used for two quakes.
 2. No quake has two P arrivals, or two S arrivals, from one station.
 3. No quake is accepted with too few stations. A station that gave both waves counts once.
 4. A station that was offline never counts against a candidate, by its silence or by where it stands,
-   whichever file says so.
+   whichever file says so, and even if it's named by `--require`.
 5. Nothing goes missing: each arrival is in a quake or is left over, and each quake is in the
    catalog once.
 6. Every arrival in a quake came when that quake's wave was due, within the tolerance, and while its
@@ -20,6 +22,7 @@ None.
     swarm has fewer than `--min-leg` quakes.
 11. Legs never change a quake, its arrivals, its swarm or that swarm's own drift.
 12. `--quakes` has each quake once, and agrees with the catalog.
+13. No candidate is accepted that a required station missed.
 
 ## Other rules
 - By default a quake needs 4 stations and 6 arrivals, each within 150 ms of when it's due.
@@ -33,6 +36,13 @@ None.
 - A burst of noise that's much shorter than that average isn't refused, so it can give false quakes.
 - A candidate is refused if more stations were silent than half of those that heard it. It's then
   tried again without the farthest that heard it, whose arrivals may be strays, and are left over.
+- A station that's named by `--require` missed a candidate if none of that candidate's own arrivals is
+  from it, however far away it is. A repeat trigger, an arrival that another quake took, and one that was
+  dropped as the farthest aren't the candidate's own.
+- A required station is excused, as any silent one is, if it was offline at any moment within the tolerance
+  of when either wave was due. The other required stations still have to hear the candidate.
+- A candidate that a required station missed takes no arrivals. They stay free, and count toward the
+  crowding, like any others. `--require` lowers no minimum, and its station counts once toward them.
 - Between candidates with equal support, the one that was found from the earlier arrival wins. An
   accepted quake never gives an arrival back.
 - Rows with the same station, wave and time are one arrival. Rows that differ at all are two.
@@ -78,5 +88,7 @@ None.
   `--assignments`.
 - Numbers that look like the wrong unit are refused: an elevation outside -12 to 9 km, any two stations
   or spot heights over 1,000 km apart, and a speed outside 0.01 to 20 km/s.
-- Any bad row, or an unknown station, refuses the whole run. Station names are case-sensitive.
-- If an option is given twice, the last one counts, but every `--outages` and `--terrain` file does.
+- Any bad row, or an unknown station in a file or in `--require`, refuses the whole run. Station names are
+  case-sensitive.
+- If an option is given twice, the last one counts, but every `--outages`, `--terrain` and `--require`
+  does. Requiring a station twice is the same as once.
