@@ -4,7 +4,7 @@ import ./ledger { ArrivalId, Ledger, Quake, stations_of }
 import ./locate { locate }
 import ./network { Arrival, is_usable }
 import ./search { Scope, Trial, best_node }
-import ./support { is_in_earshot, points_for, support }
+import ./support { is_in_earshot, is_missed_by_any, points_for, support }
 import ./survey { Neighbors, Survey, are_usable, is_on_time }
 
 // A node on the wide grid is only refined if it has this share of the narrow grid's best score.
@@ -79,6 +79,11 @@ fn candidate_from(
     })
 
     if support(survey.network, survey.tolerance, quake.origin, heard, points) is some(total) {
+      // This waits until its arrivals are settled, since a smaller quake may have different ones.
+      if is_missed_by_any(survey.network, survey.tolerance, quake.origin, heard, survey.required) {
+        return none
+      }
+
       return Candidate { seed, quake, support: total }
     }
 

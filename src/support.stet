@@ -53,6 +53,19 @@ fn counts_against(
     and not was_offline(network, tolerance, origin, station)
 }
 
+// Returns true if a required station was online and silent. Being far away doesn't excuse it.
+pub fn is_missed_by_any(
+  network: Network,
+  tolerance: Duration,
+  origin: Origin,
+  heard: Set<Size>,
+  required: [Size],
+) -> Bool {
+  required.any(station => {
+    not heard.has(station) and not was_offline(network, tolerance, origin, station)
+  })
+}
+
 // Returns the support for a candidate whose arrivals earned `points`, or none if it isn't to be
 // believed, because more stations were silent than half of those that heard it.
 pub fn support(

@@ -58,3 +58,22 @@ test is_summit_excused {
   101_935, none    => true
   101_936, none    => false
 }
+
+// The summit is required, and is silent during this outage.
+fn did_summit_miss(from_ms: Int?, to_ms: Int?) -> Bool {
+  var network = volcano.survey().network
+  from = from_ms.map(ms => Moment.from_ms(ms))
+  to = to_ms.map(ms => Moment.from_ms(ms))
+  network.stations[0].outages.push(Outage { from, to })
+  is_missed_by_any(network, 150ms, under_summit(), Set.of([1, 2, 3, 4]), [0])
+}
+
+test did_summit_miss {
+  none, none       => false
+  none, 100_849    => true
+  none, 100_850    => false
+  101_000, 101_000 => false
+  101_200, 101_600 => true
+  101_935, none    => false
+  101_936, none    => true
+}

@@ -11,7 +11,8 @@ pub data Survey {
   grid: Grid,
   tolerance: Tolerance,  // How early or late an arrival may be for its quake.
   min_arrivals: Int,
-  max_chance: Probability,  // How likely it may be that unrelated arrivals would fit as well.
+  max_chance: Probability,    // How likely it may be that unrelated arrivals would fit as well.
+  required: List<Size> = [],  // The stations that mustn't miss a quake.
 }
 
 // The arrival came within the tolerance of when a quake's wave was due.
