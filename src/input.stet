@@ -52,7 +52,7 @@ fn parse_wave(text: Str) -> Wave {
     else fail BadInput { message: "the wave is \"{text}\", and has to be P or S" }
 }
 
-fn find_station(stations: [Station], name: Str) -> Size {
+pub fn find_station(stations: [Station], name: Str) -> Size {
   stations.find_where(station => station.name == name)
     else fail BadInput { message: "\"{name}\" isn't in the list of stations" }
 }

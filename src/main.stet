@@ -30,6 +30,7 @@ data Options {
   dead_time: DeadTime = 20ms,       // ignore a repeat trigger this soon after an arrival
   min_stations: StationCount = 4,   // fewest stations for a quake
   min_arrivals: ArrivalCount = 6,   // fewest arrivals for a quake
+  required: List<Text>,             // refuse what this station missed while it was online
   max_chance: Probability = 0.001,  // refuse what stray arrivals would match more often than this
   spacing: Spacing = 1.0,           // distance between trial origins
   margin: Extent = 5.0,             // how far past the stations to search
@@ -51,6 +52,7 @@ Options is cli.Cli {
   terrain as "--terrain FILE",
   p_speed as "-p --p-speed KM/S",
   s_speed as "-s --s-speed KM/S",
+  required as "--require STATION",
   max_chance as "--max-chance P",
   spacing as "--spacing KM",
   margin as "--margin KM",
@@ -85,6 +87,10 @@ fn load_survey(options: Options) -> Survey {
     load(file.path(), file.text(), text => input.add_outages(text, edit stations))
   }
 
+  required = options.required.map(name => input.find_station(stations, name)) catch e {
+    fail Unusable { message: "--require: {e.message}" }
+  }
+
   var spots = List<Point>()
   for file in options.terrain {
     load(file.path(), file.text(), text => input.add_spots(text, stations, edit spots))
@@ -99,6 +105,7 @@ fn load_survey(options: Options) -> Survey {
     tolerance: options.tolerance,
     min_arrivals: options.min_arrivals,
     max_chance: options.max_chance,
+    required,
   }
 }
 

@@ -1053,3 +1053,157 @@ test "--quakes is refused with --assignments" with scenarios {
     expect refused.stderr.contains("--quakes and --assignments can't both be given")
   })
 }
+
+// Returns the rows for a quake under `cross_stations`, except those that start with one of `lost`.
+fn rows_without(after: Duration, position: Point, lost: [Str]) -> Text {
+  timed_rows(cross_stations, [(after, position)])
+    .lines()
+    .filter(row => not lost.any(start => row.starts_with(start)))
+    .map(row => "{row}\n")
+    .join("")
+}
+
+fn write_rows(rows: [Text]) {
+  write_file("stations", cross_stations)
+  write_file("arrivals", "{arrival_header}{rows.join("")}")
+}
+
+// C misses the second of these four quakes, and G the last.
+fn write_patchy_swarm() {
+  write_rows([
+    rows_without(0s, point(0.0, 0.0, 8.0), []),
+    rows_without(20m + 2ms, point(0.0, 0.0, 7.0), ["C"]),
+    rows_without(40m + 4ms, point(0.0, 0.0, 6.0), []),
+    rows_without(60m + 6ms, point(0.0, 0.0, 5.0), ["G"]),
+  ])
+}
+
+test "--require refuses the quake that its station missed" with scenarios {
+  without = """
+    4 quakes from 52 arrivals, with 0 left over
+
+    Swarm 1: 4 quakes in 1:00:00
+      from      east 0.00, north 0.00, depth 8.00 km
+      to        east 0.00, north 0.00, depth 5.00 km
+      position  no clear drift (0.00 ± 0.00 km)
+      depth     3.00 ± 0.00 km upward, at 3.000 km/h
+
+    quake  origin time               east km  north km  depth km  stations  arrivals  rms s
+        1  2027-03-01T00:00:10.000Z     0.00      0.00      8.00         7        14  0.000
+        2  2027-03-01T00:20:10.002Z     0.00      0.00      7.00         6        12  0.000
+        3  2027-03-01T00:40:10.004Z     0.00      0.00      6.00         7        14  0.000
+        4  2027-03-01T01:00:10.006Z     0.00      0.00      5.00         6        12  0.000
+
+    """
+  expected = """
+    3 quakes from 52 arrivals, with 12 left over
+
+    Swarm 1: 3 quakes in 1:00:00
+      from      east 0.00, north 0.00, depth 8.00 km
+      to        east 0.00, north 0.00, depth 5.00 km
+      position  no clear drift (0.00 ± 0.00 km)
+      depth     3.00 ± 0.00 km upward, at 3.000 km/h
+
+    quake  origin time               east km  north km  depth km  stations  arrivals  rms s
+        1  2027-03-01T00:00:10.000Z     0.00      0.00      8.00         7        14  0.000
+        2  2027-03-01T00:40:10.004Z     0.00      0.00      6.00         7        14  0.000
+        3  2027-03-01T01:00:10.006Z     0.00      0.00      5.00         6        12  0.000
+
+    """
+  with_tool(() => {
+    write_patchy_swarm()
+    expect run_command(usual) == CommandResult { stdout: without }
+    expect run_command("{usual} --require C") == CommandResult { stdout: expected }
+
+    assignments = run_command("{usual} --require C --assignments").stdout
+    refused = assignments.lines().filter(row => row.contains("T00:20:"))
+    expect refused.size == 12 and refused.all(row => row.ends_with("Z,,"))
+  })
+}
+
+test "every --require counts, and naming a station twice is as once" with scenarios {
+  expected = """
+    quake,time,east_km,north_km,depth_km,stations,arrivals,rms_s,at_edge,in_line,swarm,leg
+    1,2027-03-01T00:00:10.000Z,0.00,0.00,8.00,7,14,0.000,0,0,,
+    2,2027-03-01T00:40:10.004Z,0.00,0.00,6.00,7,14,0.000,0,0,,
+
+    """
+  with_tool(() => {
+    write_patchy_swarm()
+    options = each("--require G --require C --require C", "--require C --require G")
+    expect run_command("{usual} {options} --quakes") == CommandResult { stdout: expected }
+  })
+}
+
+test "a required station's P or S is enough, and a stray isn't" with scenarios {
+  expected = """
+    2 quakes from 39 arrivals, with 13 left over
+
+    In no swarm: 2 quakes
+    quake  origin time               east km  north km  depth km  stations  arrivals  rms s
+        1  2027-03-01T00:00:10.000Z     0.00      0.00      8.00         7        13  0.000
+        2  2027-03-01T00:10:10.002Z     3.00      1.00      5.00         7        13  0.000
+
+    """
+  with_tool(() => {
+    write_rows([
+      rows_without(0s, point(0.0, 0.0, 8.0), ["C,S"]),
+      rows_without(10m + 2ms, point(3.0, 1.0, 5.0), ["C,P"]),
+      rows_without(20m + 4ms, point(-3.0, 2.0, 6.0), ["C"]),
+      "C,P,2027-03-01T00:23:20.000200Z\n",
+    ])
+    expect run_command("{usual} --require C") == CommandResult { stdout: expected }
+  })
+}
+
+test "a required station's arrivals for an overlapping quake aren't enough" with scenarios {
+  expected = """
+    1 quake from 26 arrivals, with 12 left over
+
+    In no swarm: 1 quake
+    quake  origin time               east km  north km  depth km  stations  arrivals  rms s
+        1  2027-03-01T00:00:11.502Z     3.00     -1.00      4.00         7        14  0.000
+
+    """
+  with_tool(() => {
+    write_rows([
+      rows_without(0s, point(-3.0, 2.0, 6.0), ["C"]),
+      rows_without(1502ms, point(3.0, -1.0, 4.0), []),
+    ])
+    expect run_command("{usual} --require C") == CommandResult { stdout: expected }
+  })
+}
+
+test "a required station counts once toward --min-stations" with scenarios {
+  with_tool(() => {
+    write_rows([rows_without(0s, point(0.0, 0.0, 8.0), ["A", "E"])])
+    expect headline("--require C --min-stations 5") == "1 quake from 10 arrivals, with 0 left over"
+    expect run_command("{usual} --require C --min-stations 6")
+      == CommandResult { stdout: "0 quakes from 10 arrivals, with 10 left over\n" }
+  })
+}
+
+test "a required station is excused only during its outage" with scenarios {
+  with_tool(() => {
+    write_patchy_swarm()
+    write_file("outages", "station,from,to\nC,2027-03-01T00:15:00Z,2027-03-01T00:25:00Z\n")
+    expect run_command("{usual} --outages outages --require C")
+      == run_command("{usual} --outages outages")
+
+    // G's outage is over before the quake that it missed, and doesn't excuse C.
+    write_file("outages", "station,from,to\nG,2027-03-01T00:15:00Z,2027-03-01T00:25:00Z\n")
+    expect headline("--outages outages --require C --require G")
+      == "2 quakes from 52 arrivals, with 24 left over (2 from offline stations)"
+  })
+}
+
+test "--require is in the help, and refuses a name that isn't a station's" with scenarios {
+  with_tool(() => {
+    expect run_command("--help").stdout.contains("\n  --require STATION ")
+
+    write_rows([rows_without(0s, point(0.0, 0.0, 8.0), [])])
+    name = each("SUMMIT", "c", "C,G")
+    expect run_command("{usual} --require C --require {name}")
+      == refusal("--require: \"{name}\" isn't in the list of stations")
+  })
+}
