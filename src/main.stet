@@ -78,6 +78,14 @@ fn load_survey(options: Options) -> Survey {
       and result.network.slow_speed == options.s_speed
   }
 
+  // The required stations are just those that were named.
+  claim if succeeds {
+    result.required.size == options.required.size and every i, station in result.required {
+      station < result.network.stations.size
+        and result.network.stations[station].name == options.required[i]
+    }
+  }
+
   claim before Grid.around(_, margin, max_depth, spacing, _) {
     margin == options.margin and max_depth == options.max_depth and spacing == options.spacing
   }

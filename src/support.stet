@@ -53,6 +53,21 @@ fn counts_against(
     and not was_offline(network, tolerance, origin, station)
 }
 
+// One of the station's outages came within the tolerance of when one of a quake's waves was due.
+pub spec fn had_outage_when_due(
+  network: Network,
+  tolerance: Duration,
+  origin: Origin,
+  station: Size,
+) -> Bool {
+  station < network.stations.size and any outage in network.stations[station].outages {
+    any wave in Wave.all {
+      (if outage.from is some(from) { from - network.due(origin, station, wave) <= tolerance })
+        and (if outage.to is some(to) { network.due(origin, station, wave) - to <= tolerance })
+    }
+  }
+}
+
 // Returns true if a required station was online and silent. Being far away doesn't excuse it.
 pub fn is_missed_by_any(
   network: Network,
@@ -61,6 +76,22 @@ pub fn is_missed_by_any(
   heard: Set<Size>,
   required: [Size],
 ) -> Bool {
+  require tolerance >= 0s
+  claim (not result) == every station in required {
+    heard.has(station) or had_outage_when_due(network, tolerance, origin, station)
+  }
+
+  // An outage never costs a quake: some silent station was recording whenever it could have heard.
+  claim if result {
+    any station in required {
+      not heard.has(station) and every wave: Wave, moment: Moment {
+        if (moment - network.due(origin, station, wave)).abs() <= tolerance {
+          not is_offline_at(network.stations[station], moment)
+        }
+      }
+    }
+  }
+
   required.any(station => {
     not heard.has(station) and not was_offline(network, tolerance, origin, station)
   })
