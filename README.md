@@ -68,6 +68,16 @@ within each swarm, and both cells are blank for a quake that's in no swarm.
     quake,time,east_km,north_km,depth_km,stations,arrivals,rms_s,at_edge,in_line,swarm,leg
     1,2027-03-01T00:00:10.000Z,0.00,0.00,8.00,7,14,0.000,0,0,1,1
 
+## Requiring a station
+Gusts can shake open stations enough to give false quakes. `--require STATION` names one, such as a
+sheltered one, that has to hear every quake. One P or S among a candidate's own arrivals is enough. A
+candidate that it missed is refused, and its arrivals stay free for other quakes, or are left over. The
+option may be given more than once, and a candidate is refused if any of those stations missed it. It
+lowers no minimum, and a name that isn't in the stations' file refuses the run.
+
+**A required station refuses nothing while it's offline,** since an offline station never counts against
+a candidate. So gusts can be listed during its outage, unless another required station is online.
+
 ## Input
 The files are CSV with a header row. `-p` and `-s` are the two waves' speeds, in km/s.
 
@@ -108,6 +118,7 @@ A day with a quake every 5 seconds (337,000 arrivals at 10 stations) takes about
 cores. Many false detections, a fine `--spacing` or a very wide `--margin` make it much slower.
 While a station is offline, the ground around it is searched separately, which takes about 40% longer,
 or twice as long if it stands far outside the others. Terrain of 500 rows takes 10 to 20% longer.
+Refused candidates are searched again, so a `--require` that refuses half the quakes takes about 50% longer.
 Dividing a swarm of 17,000 quakes into legs adds about a second. That grows with the square of its
 size, to about 25 seconds for 85,000.
 
@@ -117,6 +128,10 @@ size, to about 25 seconds for 85,000.
   if the network didn't change within either leg.
 - A burst of noise can give false quakes. Crowding is averaged over many seconds, so 30 false
   detections within one second can give two or three, and a spike on every station at once a deep one.
+- `--require` also refuses a real quake that its station missed, even one that faded before it got there,
+  or whose only arrival there went to an overlapping quake. A stray at that station can let a gust through.
+- A refused candidate's arrivals still count as crowding, and an overlapping quake may take those that
+  fit, which can shift its position.
 - A quake that's far outside the searched ground is listed `at edge`, and perhaps twice: once for its
   P waves and once for its S.
 - `--max-depth` has to be below every station, but needn't be below a spot height.
@@ -136,6 +151,8 @@ quakes that pass is tested, and the run would stop if it didn't.
 - No quake has a repeat trigger, or an arrival that came while its station was offline.
 - A station that was offline when either wave was due, give or take the tolerance, isn't counted as
   silent when a candidate's support is added up.
+- Every quake has an arrival from each required station, unless that station had an outage when either
+  wave was due, give or take the tolerance. The check for that refuses nothing else.
 
 Working out when a wave is due is only tested, and those proofs rely on it. A search that found
 nothing would satisfy them too, so that quakes are found is only tested.
@@ -147,6 +164,7 @@ nothing would satisfy them too, so that quakes are found is only tested.
   `--dead-time` after a usable one of that wave at that station. Marking loses no arrival.
 - The speeds, the tolerance, the minimums, `--max-chance`, `--min-leg` and the swarm options are passed
   on as they were given, and a run that succeeds prints the report of that search and nothing else.
+- The required stations are just those that `--require` named, and a run succeeds only if each is listed.
 - `--assignments` has each arrival once, with the number of the quake that has it, or a blank if none
   does.
 - The catalog's tables are given each quake once, with that same number, its time, and its counts of
@@ -172,6 +190,8 @@ The proofs say nothing of a run that panics.
 - That a small quake is still found when a farther station has a stray arrival.
 - That a station in a borehole under another doesn't hide the quakes above it.
 - That repeat triggers don't affect the search or the crowding.
+- That a refused candidate's arrivals stay free, that quakes are still found while a required station is
+  offline, and that answers without `--require` are as before.
 - That terrain is searched, takes away no ground, and doesn't widen the search.
 - That the quakes under a summit or an outlying station are still found while it's offline.
 - Which quakes make a swarm, its drift, the printed positions and residuals, the marks, the
