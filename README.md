@@ -146,42 +146,48 @@ These hold because each quake is checked as it's added to the list. That the sea
 quakes that pass is tested, and the run would stop if it didn't.
 
 **Proved,** of the search:
-- It answers for the arrivals that it was given, with the minimum of stations that it was given.
+- It keeps the arrivals that it was given, unchanged, and its minimum of stations is `--min-stations`.
 - Every quake has at least `--min-arrivals` arrivals, each within the tolerance of when it was due.
 - No quake has a repeat trigger, or an arrival that came while its station was offline.
 - A station that was offline when either wave was due, give or take the tolerance, isn't counted as
   silent when a candidate's support is added up.
 - Every quake has an arrival from each required station, unless that station had an outage when either
-  wave was due, give or take the tolerance. The check for that refuses nothing else.
+  wave was due, give or take the tolerance.
 
-Working out when a wave is due is only tested, and those proofs rely on it. A search that found
-nothing would satisfy them too, so that quakes are found is only tested.
+Those proofs rely on when a wave is due, and working that out is only tested. **They don't show that a
+real quake is found, or that a listed one is real or in the right place.** With `--require`, a quake that
+the station heard can still be lost, and one that it missed can be listed in the wrong place, with an
+arrival that belongs to something else. REVIEWS.md has examples.
 
 **Proved,** of the command:
 - Sorting the arrivals that were read loses none, keeps one of any that are identical, and gives the
   same list whatever their order.
 - An arrival is marked as a repeat trigger exactly when its station was online, and it came within
-  `--dead-time` after a usable one of that wave at that station. Marking loses no arrival.
-- The speeds, the tolerance, the minimums, `--max-chance`, `--min-leg` and the swarm options are passed
-  on as they were given, and a run that succeeds prints the report of that search and nothing else.
-- The required stations are just those that `--require` named, and a run succeeds only if each is listed.
+  `--dead-time` after a usable one of that wave at that station. A usable arrival is neither a repeat
+  trigger nor during an outage. Marking loses no arrival.
+- The search is given your speeds, tolerance, minimums and `--max-chance`, and the report is given your
+  `--min-leg` and swarm options. A run that succeeds prints the report of that search and nothing else.
+- The required stations are just those that `--require` named, and a run succeeds only if each is in the
+  stations' file.
 - `--assignments` has each arrival once, with the number of the quake that has it, or a blank if none
   does.
 - The catalog's tables are given each quake once, with that same number, its time, and its counts of
   stations and arrivals. Quakes are numbered in order of time. Laying out a table is only tested.
 - Dividing a swarm puts each of its quakes in exactly one leg, in order of time. No leg of a divided
-  swarm has fewer than `--min-leg` quakes, or has them all at one moment.
+  swarm has fewer quakes than the minimum, or has them all at one moment. That the report uses your
+  `--min-leg` as that minimum is only tested.
 - Legs don't change which quakes are in a swarm's table.
 - `--quakes` has each quake once, in order, with the same first eight cells as the table. Its swarm is
   the one whose table has it, its leg is the one that dividing put it in, and both are blank if it's in
-  no swarm. That the catalog prints those same legs and marks is only tested.
+  no swarm. That the catalog prints those same swarm numbers, legs and marks is only tested.
 
 The proofs say nothing of a run that panics.
 
 **Only tested:**
 - Reading the files, that every one counts, and that the order of the stations' and outages' rows has
   no effect.
-- That `--outages`, `--terrain`, `--spacing`, `--margin` and `--max-depth` take effect, and the defaults.
+- That `--outages`, `--terrain`, `--spacing`, `--margin`, `--max-depth`, `--max-chance` and the swarm
+  options take effect, and the defaults.
 - The grid search (against trying every node), locations, and which of two candidates wins.
 - That listing a dead station, wherever it stands, leaves each starting arrival with the same
   candidate or a better supported one.
@@ -200,4 +206,5 @@ The proofs say nothing of a run that panics.
   they leave the swarm's own drift as it was.
 
 On made-up swarms with a quake every 2 to 20 seconds, the tests require that at least 95% of the
-quakes are found, and that at most 4% of those printed are false. It hasn't been tried on real data.
+quakes are found, and that at most 4% of those printed are false. Those runs don't use `--require`.
+It hasn't been tried on real data.
