@@ -357,15 +357,15 @@ test "bad input is refused, with the file's name" with scenarios {
 const arrival_header = "station,wave,time\n"
 const terrain_header = "east_km,north_km,elevation_km\n"
 
-// Returns the rows for quakes that come this long after 00:00:10, with speeds of 5 and 2.5 km/s.
+// Returns the rows for quakes that come this long after 00:00:10, with a fast wave of 5 km/s.
 // Each begins a little late, so that no small error can change how its time is printed.
-fn timed_rows(listed: Str, quakes: [(Duration, Point)]) -> Text {
+fn timed_rows(listed: Str, quakes: [(Duration, Point)], slow_speed: F64 = 2.5) -> Text {
   first = time.parse("2027-03-01T00:00:10.0002Z") else panic("that's a time")
   var rows = ""
   for (after, position) in quakes {
     for station in input.parse_stations(listed) {
       km = distance(station.position, position)
-      for (wave, speed) in [("P", 5.0), ("S", 2.5)] {
+      for (wave, speed) in [("P", 5.0), ("S", slow_speed)] {
         rows += "{station.name},{wave},{time.format(first + after + seconds(km / speed))}\n"
       }
     }
@@ -1205,5 +1205,80 @@ test "--require is in the help, and refuses a name that isn't a station's" with 
     name = each("SUMMIT", "c", "C,G")
     expect run_command("{usual} --require C --require {name}")
       == refusal("--require: \"{name}\" isn't in the list of stations")
+  })
+}
+
+const on_example = "stations arrivals -p 5 -s 2.8"
+const all_but_peak = "RIM LAVA HUT ASH FARM LAKE BAY MILL CAPE"
+
+// Returns the rows for a quake that just these of the example's stations heard.
+fn heard_by(names: Str, after: Duration, position: Point) -> Text {
+  timed_rows(example_stations, [(after, position)], 2.8)
+    .lines()
+    .filter(row => names.words().has(row.cut(',').0))
+    .map(row => "{row}\n")
+    .join("")
+}
+
+fn write_example(rows: [Text]) {
+  write_file("stations", example_stations)
+  write_file("arrivals", "{arrival_header}{rows.join("")}")
+}
+
+test "a quake that --require removes doesn't mix with one that overlaps it" with scenarios {
+  expected = """
+    1 quake from 26 arrivals, with 18 left over
+
+    In no swarm: 1 quake
+    quake  origin time               east km  north km  depth km  stations  arrivals  rms s
+        1  2027-03-01T00:00:11.000Z     0.00      0.00      5.00         4         8  0.000
+
+    """
+  with_tool(() => {
+    write_example([
+      heard_by(all_but_peak, 0s, point(0.0, 0.0, 5.0)),
+      heard_by("PEAK RIM LAVA HUT", 1s, point(0.0, 0.0, 5.0)),
+    ])
+    expect run_command("{on_example} --require PEAK") == CommandResult { stdout: expected }
+  })
+}
+
+test "a quake that --require removes isn't moved to fit a stray at that station" with scenarios {
+  with_tool(() => {
+    write_example([
+      "PEAK,P,2027-03-01T00:00:10.720200Z\n",
+      heard_by(all_but_peak, 0s, point(0.0, 0.0, 5.0)),
+    ])
+    expect run_command("{on_example} --require PEAK")
+      == CommandResult { stdout: "0 quakes from 19 arrivals, with 19 left over\n" }
+  })
+}
+
+test "a quake that --require removes doesn't hide one that its station heard" with scenarios {
+  with_tool(() => {
+    write_example([
+      heard_by("PEAK RIM LAVA HUT", 0s, point(-0.7, -0.4, 5.5)),
+      heard_by(all_but_peak, 500ms, point(0.4, -0.3, 4.9)),
+    ])
+    expect run_command("{on_example} --require PEAK").stdout.ends_with(
+      "1  2027-03-01T00:00:10.000Z    -0.70     -0.40      5.50         4         8  0.000\n"
+    )
+  })
+}
+
+test "a quake during a required station's outage is kept, with no mark" with scenarios {
+  expected = """
+    1 quake from 36 arrivals, with 18 left over
+
+    In no swarm: 1 quake
+    quake  origin time               east km  north km  depth km  stations  arrivals  rms s
+        1  2027-03-01T00:00:10.000Z     0.00      0.00      5.00         9        18  0.000
+
+    """
+  with_tool(() => {
+    write_example([0s, 10m].map(after => heard_by(all_but_peak, after, point(0.0, 0.0, 5.0))))
+    write_file("outages", outages_of(["PEAK"]))
+    expect run_command("{on_example} --require PEAK --outages outages")
+      == CommandResult { stdout: expected }
   })
 }
