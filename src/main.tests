@@ -1282,3 +1282,50 @@ test "a quake during a required station's outage is kept, with no mark" with sce
       == CommandResult { stdout: expected }
   })
 }
+
+// Returns the rows for a few quakes that come close together, and that each station may miss. Some
+// arrivals are early or late enough to be strays.
+fn patchy_rows(edit rng: random.Rng) -> List<Text> {
+  var rows = List<Text>()
+  for _ in 0..2 + rng.below(3) {
+    position = point(0.5 * rng.normal(), 0.5 * rng.normal(), 5.0 + 0.5 * rng.normal())
+    names = "PEAK {all_but_peak}".words().filter(_ => rng.chance(0.7)).join(" ")
+    for row in heard_by(names, 1ms * rng.below(3000), position).lines() {
+      most_ms = if rng.chance(0.1) { 1000 } else { 30 }
+      rows.push(delayed(row, 1ms * (rng.below(2 * most_ms) - most_ms)))
+    }
+  }
+
+  rows
+}
+
+// A quake as it's printed, but for its number, swarm and leg.
+data Listed { cells: List<Text>, picks: List<Text> }
+
+fn listed_quakes(options: Str) -> List<Listed> {
+  assignments =
+    run_command("{options} --assignments").stdout.lines().map(row => row.split(',').list())
+  run_command("{options} --quakes").stdout.lines()[1..].map(row => {
+    cells = row.split(',').list()
+    Listed {
+      cells: cells[1..10].map(cell => "{cell}"),
+      picks: assignments
+        .filter(pick => pick[3] == cells[0])
+        .map(pick => "{pick[0]},{pick[1]},{pick[2]},{pick[4]}"),
+    }
+  })
+}
+
+test "--require leaves exactly the quakes that its stations heard without it" (seed: u32)
+    with scenarios {
+  var rng = random.new(seed)
+  required = ["PEAK", rng.choice(["PEAK", "RIM", "CAPE"]) else panic("there are three")]
+  with_tool(() => {
+    write_example(patchy_rows(edit rng))
+    heard = listed_quakes(on_example).filter(quake => {
+      required.all(name => quake.picks.any(pick => pick.starts_with("{name},")))
+    })
+
+    expect listed_quakes("{on_example} --require {required.join(" --require ")}") == heard
+  })
+}
