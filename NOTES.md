@@ -1,9 +1,7 @@
 # Notes
 
 ## Open questions
-- Should `--require` refuse a candidate while that station is offline? The ticket doesn't mention outages,
-  and rule 4 says that an offline station never counts against a candidate. So it doesn't: an offline
-  station hasn't missed anything. The cost is that gusts can be listed during its outage.
+None.
 
 ## Rules that must always hold
 1. No arrival is used for two quakes.
@@ -22,7 +20,8 @@
     swarm has fewer than `--min-leg` quakes.
 11. Legs never change a quake, its arrivals, its swarm or that swarm's own drift.
 12. `--quakes` has each quake once, and agrees with the catalog.
-13. No candidate is accepted that a required station missed.
+13. No quake is listed that a required station missed.
+14. `--require` never adds, moves or changes a quake.
 
 ## Other rules
 - By default a quake needs 4 stations and 6 arrivals, each within 150 ms of when it's due.
@@ -36,13 +35,11 @@
 - A burst of noise that's much shorter than that average isn't refused, so it can give false quakes.
 - A candidate is refused if more stations were silent than half of those that heard it. It's then
   tried again without the farthest that heard it, whose arrivals may be strays, and are left over.
-- A station that's named by `--require` missed a candidate if none of that candidate's own arrivals is
-  from it, however far away it is. A repeat trigger, an arrival that another quake took, and one that was
-  dropped as the farthest aren't the candidate's own.
+- A station that's named by `--require` missed a quake if none of that quake's own arrivals is from it,
+  however far away it is. A repeat trigger, an arrival that another quake took, and one that was dropped
+  as the farthest aren't the quake's own.
 - A required station is excused, as any silent one is, if it was offline at any moment within the tolerance
-  of when either wave was due. The other required stations still have to hear the candidate.
-- A candidate that a required station missed takes no arrivals. They stay free, and count toward the
-  crowding, like any others. `--require` lowers no minimum, and its station counts once toward them.
+  of when either wave was due. The quake gets no mark, and the other required stations still have to hear it.
 - Between candidates with equal support, the one that was found from the earlier arrival wins. An
   accepted quake never gives an arrival back.
 - Rows with the same station, wave and time are one arrival. Rows that differ at all are two.

@@ -70,12 +70,15 @@ within each swarm, and both cells are blank for a quake that's in no swarm.
 
 ## Requiring a station
 Gusts can shake open stations enough to give false quakes. `--require STATION` names one, such as a
-sheltered one, that has to hear every quake. One P or S among a candidate's own arrivals is enough. A
-candidate that it missed is refused, and its arrivals stay free for other quakes, or are left over. The
-option may be given more than once, and a candidate is refused if any of those stations missed it. It
+sheltered one, that has to hear every quake. One P or S among a quake's own arrivals is enough. The
+option only removes quakes: you get exactly those that are found without it, with the same arrivals,
+places and times, less those that the station missed. A removed quake's arrivals are left over, and no
+other quake gets them. Numbers, swarms and legs come from what remains.
+
+The option may be given more than once, and a quake is removed if any of those stations missed it. It
 lowers no minimum, and a name that isn't in the stations' file refuses the run.
 
-**A required station refuses nothing while it's offline,** since an offline station never counts against
+**A required station removes nothing while it's offline,** since an offline station never counts against
 a candidate. So gusts can be listed during its outage, unless another required station is online.
 
 ## Input
@@ -118,7 +121,6 @@ A day with a quake every 5 seconds (337,000 arrivals at 10 stations) takes about
 cores. Many false detections, a fine `--spacing` or a very wide `--margin` make it much slower.
 While a station is offline, the ground around it is searched separately, which takes about 40% longer,
 or twice as long if it stands far outside the others. Terrain of 500 rows takes 10 to 20% longer.
-Refused candidates are searched again, so a `--require` that refuses half the quakes takes about 50% longer.
 Dividing a swarm of 17,000 quakes into legs adds about a second. That grows with the square of its
 size, to about 25 seconds for 85,000.
 
@@ -128,10 +130,8 @@ size, to about 25 seconds for 85,000.
   if the network didn't change within either leg.
 - A burst of noise can give false quakes. Crowding is averaged over many seconds, so 30 false
   detections within one second can give two or three, and a spike on every station at once a deep one.
-- `--require` also refuses a real quake that its station missed, even one that faded before it got there,
+- `--require` also removes a real quake that its station missed, even one that faded before it got there,
   or whose only arrival there went to an overlapping quake. A stray at that station can let a gust through.
-- A refused candidate's arrivals still count as crowding, and an overlapping quake may take those that
-  fit, which can shift its position.
 - A quake that's far outside the searched ground is listed `at edge`, and perhaps twice: once for its
   P waves and once for its S.
 - `--max-depth` has to be below every station, but needn't be below a spot height.
@@ -151,13 +151,12 @@ quakes that pass is tested, and the run would stop if it didn't.
 - No quake has a repeat trigger, or an arrival that came while its station was offline.
 - A station that was offline when either wave was due, give or take the tolerance, isn't counted as
   silent when a candidate's support is added up.
-- Every quake has an arrival from each required station, unless that station had an outage when either
-  wave was due, give or take the tolerance.
+- `--require` leaves exactly the quakes of the search that have an arrival from each required station,
+  unchanged and in order. A station that had an outage when either wave was due, give or take the
+  tolerance, is excused. The search itself isn't told which stations are required.
 
 Those proofs rely on when a wave is due, and working that out is only tested. **They don't show that a
-real quake is found, or that a listed one is real or in the right place.** With `--require`, a quake that
-the station heard can still be lost, and one that it missed can be listed in the wrong place, with an
-arrival that belongs to something else. REVIEWS.md has examples.
+real quake is found, or that a listed one is real or in the right place.**
 
 **Proved,** of the command:
 - Sorting the arrivals that were read loses none, keeps one of any that are identical, and gives the
@@ -166,7 +165,8 @@ arrival that belongs to something else. REVIEWS.md has examples.
   `--dead-time` after a usable one of that wave at that station. A usable arrival is neither a repeat
   trigger nor during an outage. Marking loses no arrival.
 - The search is given your speeds, tolerance, minimums and `--max-chance`, and the report is given your
-  `--min-leg` and swarm options. A run that succeeds prints the report of that search and nothing else.
+  `--min-leg` and swarm options. A run that succeeds prints the report of that search, less the quakes
+  that `--require` removed, and nothing else.
 - The required stations are just those that `--require` named, and a run succeeds only if each is in the
   stations' file.
 - `--assignments` has each arrival once, with the number of the quake that has it, or a blank if none
@@ -196,8 +196,6 @@ The proofs say nothing of a run that panics.
 - That a small quake is still found when a farther station has a stray arrival.
 - That a station in a borehole under another doesn't hide the quakes above it.
 - That repeat triggers don't affect the search or the crowding.
-- That a refused candidate's arrivals stay free, that quakes are still found while a required station is
-  offline, and that answers without `--require` are as before.
 - That terrain is searched, takes away no ground, and doesn't widen the search.
 - That the quakes under a summit or an outlying station are still found while it's offline.
 - Which quakes make a swarm, its drift, the printed positions and residuals, the marks, the

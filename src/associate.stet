@@ -4,7 +4,7 @@ import ./ledger { ArrivalId, Ledger, Quake, stations_of }
 import ./locate { locate }
 import ./network { Arrival, is_usable }
 import ./search { Scope, Trial, best_node }
-import ./support { had_outage_when_due, is_in_earshot, is_missed_by_any, points_for, support }
+import ./support { is_in_earshot, points_for, support }
 import ./survey { Neighbors, Survey, are_usable, is_on_time }
 
 // A node on the wide grid is only refined if it has this share of the narrow grid's best score.
@@ -14,19 +14,13 @@ const rival_share = 0.9
 data Candidate { seed: ArrivalId, quake: Quake, support: Int }
 
 // The rules for a quake that the ledger doesn't know of. It has enough arrivals, each came when its
-// wave was due, and none is a repeat trigger or came from a station that was offline. Each
-// required station gave one of them, unless it was offline.
+// wave was due, and none is a repeat trigger or came from a station that was offline.
 pub spec fn is_sound(survey: Survey, arrivals: [Arrival], quake: Quake) -> Bool {
-  quake.picks.size >= survey.min_arrivals
-    and (every id in quake.picks {
-      id < arrivals.size
-        and is_on_time(survey, quake.origin, arrivals[id])
-        and is_usable(survey.network, arrivals[id])
-    })
-    and every station in survey.required {
-      (any id in quake.picks { arrivals[id].station == station })
-        or had_outage_when_due(survey.network, survey.tolerance, quake.origin, station)
-    }
+  quake.picks.size >= survey.min_arrivals and every id in quake.picks {
+    id < arrivals.size
+      and is_on_time(survey, quake.origin, arrivals[id])
+      and is_usable(survey.network, arrivals[id])
+  }
 }
 
 fn is_better(one: Candidate, other: Candidate) -> Bool {
@@ -85,11 +79,6 @@ fn candidate_from(
     })
 
     if support(survey.network, survey.tolerance, quake.origin, heard, points) is some(total) {
-      // This waits until its arrivals are settled, since a smaller quake may have different ones.
-      if is_missed_by_any(survey.network, survey.tolerance, quake.origin, heard, survey.required) {
-        return none
-      }
-
       return Candidate { seed, quake, support: total }
     }
 

@@ -1,7 +1,7 @@
 import random
 import ./network { Origin, Outage, distance }
 import ./volcano {
-  at_second, by_time, noise, origin_at, point, random_origin, shake, with_dead_station,
+  at_second, by_time, jumble, noise, origin_at, point, random_origin, shake, with_dead_station,
 }
 
 fn quakes_in(survey: Survey, arrivals: [Arrival], min_stations: Int = 4) -> List<Quake> {
@@ -117,7 +117,7 @@ test "a quake that fades out is found, whatever strays the farther stations have
 test "a station that's always offline is as good as no station" (seed: u32) {
   var rng = random.new(seed)
   survey = volcano.survey()
-  arrivals = jumble(edit rng, survey)
+  arrivals = jumble(edit rng, survey.network)
   with_dead = with_dead_station(survey, point(0.5, 0.5, each(-1.0, 3.0)))
   expect quakes_in(with_dead, arrivals) == quakes_in(survey, arrivals)
 }
@@ -126,7 +126,7 @@ test "wherever an offline station stands, no candidate has less support for it" 
   var rng = random.new(seed)
   survey = volcano.survey()
   shallow = origin_at(5.0, rng.normal(), rng.normal(), -rng.float())
-  ledger = Ledger(by_time(jumble(edit rng, survey) + shake(survey.network, shallow)), 4)
+  ledger = Ledger(by_time(jumble(edit rng, survey.network) + shake(survey.network, shallow)), 4)
   spread = rng.choice([1.0, 20.0]) else panic("there are two")
   position = point(spread * rng.normal(), spread * rng.normal(), 8.0 * rng.float() - 4.0)
   with_dead = with_dead_station(survey, position)
@@ -189,25 +189,10 @@ test "a borehole station doesn't lower the ground during its outage" {
   expect quakes.size == 1 and is_close(quakes[0].origin, origin)
 }
 
-// Returns a few quakes in 10 seconds, with some arrivals lost or late, among false ones.
-fn jumble(edit rng: random.Rng, survey: Survey) -> List<Arrival> {
-  var arrivals = noise(edit rng, rng.below(20), 15.0)
-  for _ in 0..rng.below(4) {
-    second = 10.0 * rng.float()
-    for arrival in shake(survey.network, random_origin(edit rng, second)) {
-      if rng.chance(0.7) {
-        arrivals.push(Arrival { ..arrival, time: arrival.time + 1ms * rng.below(200) })
-      }
-    }
-  }
-
-  arrivals
-}
-
 test "whatever is accepted is on time, and the leftovers hold no more quakes" (seed: u32) {
   var rng = random.new(seed)
   survey = volcano.survey()
-  ledger = associate(survey, by_time(jumble(edit rng, survey)), 4)
+  ledger = associate(survey, by_time(jumble(edit rng, survey.network)), 4)
   for quake in ledger.quakes {
     expect quake.picks.size >= 6
     for id in quake.picks {
@@ -251,7 +236,7 @@ test "outages that none of a candidate's waves fell in don't lower the bar for i
   }
 
   usual = volcano.survey()
-  arrivals = jumble(edit rng, usual) + noise(edit rng, 60, 15.0)
+  arrivals = jumble(edit rng, usual.network) + noise(edit rng, 60, 15.0)
   ledger = Ledger(by_time(arrivals.filter(arrival => not patchy.network.is_glitch(arrival))), 4)
   for _ in 0..8 {
     id = rng.below(ledger.arrivals.size)
@@ -332,80 +317,4 @@ test "what a station reports while it's offline is left over" {
   ledger = associate(survey, by_time(shake(survey.network, origin_at(10.0, 0.4, 0.7, 3.0))), 4)
   expect ledger.quakes.size == 1
   expect ledger.leftovers().map(id => ledger.arrivals[id].station) == [2, 2]
-}
-
-fn requiring(stations: [Size]) -> Survey { Survey { ..volcano.survey(), required: stations } }
-
-test "one arrival of either wave is enough from a required station" {
-  survey = requiring([0])
-  arrivals = shake(survey.network, origin_at(10.0, 0.2, 0.3, 3.0))
-  expect quakes_in(survey, arrivals[2..]).is_empty()
-  expect quakes_in(survey, arrivals[2..] + [arrivals[each(0, 1)]]).size == 1
-}
-
-test "a required station can miss a quake that faded before it got there" {
-  faint = shake(volcano.survey().network, origin_at(10.0, 0.2, 0.3, 3.0))[..10]
-  expect quakes_in(requiring([4]), faint).size == 1
-  expect quakes_in(requiring([4, 7]), faint).is_empty()
-}
-
-test "a required station's arrival doesn't count once it's dropped as the farthest" {
-  arrivals = shake(volcano.survey().network, origin_at(10.0, 0.2, 0.3, 3.0))
-  with_far_one = arrivals[..8] + arrivals[14..15]
-  expect quakes_in(requiring([0]), with_far_one).map(quake => quake.picks.size) == [8]
-  expect quakes_in(requiring([7]), with_far_one).is_empty()
-}
-
-test "a required station's arrival doesn't count once another quake has it" {
-  survey = requiring([0])
-  strong = shake(survey.network, origin_at(10.0, 0.0, 0.0, 6.0))
-  faint = shake(survey.network, origin_at(10.8, 0.0, 0.0, 2.0))
-
-  // Both P waves are due at the summit at 11.6 s, and that's all that it has of the faint one.
-  expect quakes_in(volcano.survey(), strong + faint[2..10]).size == 2
-  expect quakes_in(survey, strong + faint[2..10]).map(quake => quake.picks.size) == [16]
-}
-
-test "a refused candidate's arrivals stay free for another quake" {
-  // The summit is as far from both, and reports their waves as one. Station 1 misses the first.
-  network = volcano.survey().network
-  east = shake(network, origin_at(10.0, 4.0, 0.0, 2.0))
-  west = shake(network, origin_at(10.01, -4.0, 0.0, 2.0))
-  arrivals = east[..2] + east[4..14] + west[2..10]
-  expect quakes_in(volcano.survey(), arrivals).map(quake => quake.picks.size) == [12, 8]
-
-  ledger = associate(requiring([1]), by_time(arrivals), 4)
-  expect ledger.quakes.map(quake => quake.picks.size) == [10]
-  expect ledger.leftovers().map(id => ledger.arrivals[id]) == by_time(east[4..14])
-}
-
-test "an offline required station is excused, and the others aren't" {
-  var survey = requiring([0, 1])
-  survey.network.stations[0].outages.push(Outage { from: at_second(5.0), to: at_second(15.0) })
-  during = shake(survey.network, origin_at(10.0, 0.2, 0.3, 3.0))
-  after = shake(survey.network, origin_at(20.0, 0.2, 0.3, 3.0))
-  expect quakes_in(survey, during[2..]).size == 1
-  expect quakes_in(survey, during[4..]).is_empty()
-  expect quakes_in(survey, after[2..]).is_empty()
-}
-
-test "requiring a station that's always offline changes nothing" (seed: u32) {
-  var rng = random.new(seed)
-  survey = with_dead_station(volcano.survey(), point(each(0.5, 14.0), 0.5, -1.0))
-  arrivals = jumble(edit rng, volcano.survey())
-  expect quakes_in(Survey { ..survey, required: [8] }, arrivals) == quakes_in(survey, arrivals)
-}
-
-test "every required station is in every quake, and no arrival is lost" (seed: u32) {
-  var rng = random.new(seed)
-  survey = requiring([rng.below(8), rng.below(8)])
-  arrivals = by_time(jumble(edit rng, survey))
-  ledger = associate(survey, arrivals, 4)
-  for quake in ledger.quakes {
-    for station in survey.required {
-      expect quake.picks.any(id => arrivals[id].station == station)
-    }
-  }
-
-  expect ledger.quakes.sum(quake => quake.picks.size) + ledger.leftovers().size == arrivals.size
 }

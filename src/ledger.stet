@@ -131,19 +131,26 @@ pub fn Ledger.accept(edit self, take quake: Quake) {
   @quakes.push(quake)
 }
 
+// Returns a ledger of the same arrivals with just these of its quakes, in this order.
+pub fn Ledger.with_only(self, quakes: [Quake]) -> Ledger {
+  claim result.arrivals == @arrivals and result.min_stations == @min_stations
+  claim identical(result.quakes, quakes)
+
+  var kept = Ledger(@arrivals, @min_stations)
+  for done, quake in quakes {
+    invariant identical(kept.quakes, quakes[..done])
+
+    kept.accept(quake) catch reason { panic("it was accepted before: {reason}") }
+  }
+
+  kept
+}
+
 // Returns the same ledger, with its quakes in order of their origin times.
 pub fn Ledger.in_order_of_time(self) -> Ledger {
   claim result.arrivals == @arrivals and result.min_stations == @min_stations
   claim is_permutation(result.quakes, @quakes)
   claim result.quakes.map(quake => quake.origin.time).is_sorted()
 
-  var ordered = Ledger(@arrivals, @min_stations)
-  quakes = @quakes.sorted_by(quake => quake.origin.time)
-  for done, quake in quakes {
-    invariant identical(ordered.quakes, quakes[..done])
-
-    ordered.accept(quake) catch reason { panic("it was accepted before: {reason}") }
-  }
-
-  ordered
+  @with_only(@quakes.sorted_by(quake => quake.origin.time))
 }

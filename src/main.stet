@@ -7,8 +7,9 @@ import ./chance { Probability }
 import ./grid { Extent, Grid, Spacing }
 import ./input
 import ./legs { LegSize }
-import ./network { Network, Point, Speed }
+import ./network { Network, Point, Speed, Station }
 import ./report
+import ./required { remove_missed }
 import ./survey { Survey, Tolerance }
 import ./swarms { Linking }
 import ./triggers { DeadTime, mark_repeat_triggers }
@@ -30,7 +31,7 @@ data Options {
   dead_time: DeadTime = 20ms,       // ignore a repeat trigger this soon after an arrival
   min_stations: StationCount = 4,   // fewest stations for a quake
   min_arrivals: ArrivalCount = 6,   // fewest arrivals for a quake
-  required: List<Text>,             // refuse what this station missed while it was online
+  required: List<Text>,             // remove what this station missed while it was online
   max_chance: Probability = 0.001,  // refuse what stray arrivals would match more often than this
   spacing: Spacing = 1.0,           // distance between trial origins
   margin: Extent = 5.0,             // how far past the stations to search
@@ -78,14 +79,6 @@ fn load_survey(options: Options) -> Survey {
       and result.network.slow_speed == options.s_speed
   }
 
-  // The required stations are just those that were named.
-  claim if succeeds {
-    result.required.size == options.required.size and every i, station in result.required {
-      station < result.network.stations.size
-        and result.network.stations[station].name == options.required[i]
-    }
-  }
-
   claim before Grid.around(_, margin, max_depth, spacing, _) {
     margin == options.margin and max_depth == options.max_depth and spacing == options.spacing
   }
@@ -93,10 +86,6 @@ fn load_survey(options: Options) -> Survey {
   var stations = load(options.stations.path(), options.stations.text(), input.parse_stations)
   for file in options.outages {
     load(file.path(), file.text(), text => input.add_outages(text, edit stations))
-  }
-
-  required = options.required.map(name => input.find_station(stations, name)) catch e {
-    fail Unusable { message: "--require: {e.message}" }
   }
 
   var spots = List<Point>()
@@ -113,7 +102,19 @@ fn load_survey(options: Options) -> Survey {
     tolerance: options.tolerance,
     min_arrivals: options.min_arrivals,
     max_chance: options.max_chance,
-    required,
+  }
+}
+
+fn find_required(stations: [Station], names: [Text]) -> List<Size> {
+  // The required stations are just those that were named.
+  claim if succeeds {
+    result.size == names.size and every i, station in result {
+      station < stations.size and stations[station].name == names[i]
+    }
+  }
+
+  names.map(name => input.find_station(stations, name)) catch e {
+    fail Unusable { message: "--require: {e.message}" }
   }
 }
 
@@ -129,10 +130,20 @@ fn run(options: Options) -> Text {
       and min_stations == options.min_stations
   }
 
-  // The output is the report that was asked for, of the ledger that the search returned.
+  // Quakes are only removed from what the search returned, and for the stations that were named.
+  claim before remove_missed(survey, ledger, required) {
+    (last load_survey returned loaded and identical(survey, loaded))
+      and (last associate returned found and identical(ledger, found))
+      and last find_required(stations, names) returned named
+      and identical(stations, survey.network.stations)
+      and names == options.required
+      and required == named
+  }
+
+  // The output is the report that was asked for, of the quakes that remain.
   claim if succeeds and options.assignments {
     last load_survey returned survey
-      and last associate returned ledger
+      and last remove_missed returned ledger
       and result == report.assignments(survey, ledger)
   }
 
@@ -144,7 +155,7 @@ fn run(options: Options) -> Text {
 
   claim if succeeds and not options.assignments {
     last load_survey returned survey
-      and last associate returned ledger
+      and last remove_missed returned ledger
       and if options.quakes {
         result == report.quakes_csv(survey, ledger, asked, options.min_leg)
       } else {
@@ -153,12 +164,13 @@ fn run(options: Options) -> Text {
   }
 
   survey = load_survey(options)
+  required = find_required(survey.network.stations, options.required)
   detections = load(options.arrivals.path(), options.arrivals.text(), text => {
     input.parse_arrivals(text, survey.network.stations)
   })
 
   arrivals = mark_repeat_triggers(survey.network, detections, options.dead_time)
-  ledger = associate(survey, arrivals, options.min_stations)
+  ledger = remove_missed(survey, associate(survey, arrivals, options.min_stations), required)
   if options.assignments { return report.assignments(survey, ledger) }
   linking = Linking {
     distance_km: options.swarm_distance,

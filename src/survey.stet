@@ -11,8 +11,7 @@ pub data Survey {
   grid: Grid,
   tolerance: Tolerance,  // How early or late an arrival may be for its quake.
   min_arrivals: Int,
-  max_chance: Probability,    // How likely it may be that unrelated arrivals would fit as well.
-  required: List<Size> = [],  // The stations that mustn't miss a quake.
+  max_chance: Probability,  // How likely it may be that unrelated arrivals would fit as well.
 }
 
 // The arrival came within the tolerance of when a quake's wave was due.

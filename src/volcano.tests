@@ -81,4 +81,19 @@ pub fn noise(edit rng: random.Rng, count: Size, span: F64) -> List<Arrival> {
   arrivals
 }
 
+// Returns a few quakes in 10 seconds, with some arrivals lost or late, among false ones.
+pub fn jumble(edit rng: random.Rng, network: Network) -> List<Arrival> {
+  var arrivals = noise(edit rng, rng.below(20), 15.0)
+  for _ in 0..rng.below(4) {
+    second = 10.0 * rng.float()
+    for arrival in shake(network, random_origin(edit rng, second)) {
+      if rng.chance(0.7) {
+        arrivals.push(Arrival { ..arrival, time: arrival.time + 1ms * rng.below(200) })
+      }
+    }
+  }
+
+  arrivals
+}
+
 pub fn by_time(arrivals: [Arrival]) -> List<Arrival> { arrivals.sorted_by(arrival => arrival.time) }
