@@ -1329,3 +1329,70 @@ test "--require leaves exactly the quakes that its stations heard without it" (s
     expect listed_quakes("{on_example} --require {required.join(" --require ")}") == heard
   })
 }
+
+fn on_the_day(clock: Str) -> Moment {
+  time.parse("2027-03-01T{clock}Z") else panic("that's a time")
+}
+
+// Returns a P every 2 s at each of four stations, for this many minutes from 00:20. No quake fits.
+fn chatter(minutes: Int) -> Text {
+  var rows = ""
+  for beat in 0..30 * minutes {
+    for i, name in ["PEAK", "RIM", "LAVA", "HUT"] {
+      rows += "{name},P,{time.format(on_the_day("00:20:00") + 2s * beat + 300ms * i)}\n"
+    }
+  }
+
+  rows
+}
+
+fn missing_for(length: Str, from: Str) -> Text {
+  "  caution   quakes may be missing for {length} from {from}, with too many arrivals to sort\n"
+}
+
+test "the catalog says which minutes were too crowded to sort" with scenarios {
+  expected = """
+    1 quake from 500 arrivals, with 480 left over (1 repeat trigger)
+      caution   quakes may be missing for 2 minutes from 2027-03-01T00:20:00.000Z, with too many arrivals to sort
+      caution   quakes may be missing for 1 minute from 2027-03-01T00:23:00.000Z, with too many arrivals to sort
+
+    In no swarm: 1 quake
+    quake  origin time               east km  north km  depth km  stations  arrivals  rms s
+        1  2027-03-01T00:00:10.000Z     0.00      0.00      5.00        10        20  0.000
+
+    """
+  with_tool(() => {
+    // In the third minute, one of HUT's 30 is a repeat trigger.
+    write_example([
+      heard_by("PEAK {all_but_peak}", 0s, point(0.0, 0.0, 5.0)),
+      chatter(4).replace("00:22:58.900Z", "00:22:00.910Z"),
+    ])
+    expect run_command(on_example) == CommandResult { stdout: expected }
+  })
+}
+
+test "with CSV, the crowded minutes go to standard error" with scenarios {
+  caution = missing_for("1 minute", "2027-03-01T00:20:00.000Z")
+  with_tool(() => {
+    write_example([chatter(1)])
+    expect run_command("{on_example} --quakes") == CommandResult {
+      stdout: "quake,time,east_km,north_km,depth_km,stations,arrivals,rms_s,at_edge,in_line,swarm,leg\n",
+      stderr: caution,
+    }
+
+    expect run_command("{on_example} --assignments") == CommandResult {
+      stdout: "station,wave,time,quake,residual_s\n{chatter(1).replace("\n", ",,\n")}",
+      stderr: caution,
+    }
+  })
+}
+
+test "a quake's arrivals don't crowd a minute, unless --require removes it" with scenarios {
+  with_tool(() => {
+    write_example(List.filled_by(15, i => heard_by(all_but_peak, 3s * i, point(0.0, 0.0, 5.0))))
+    expect not run_command(on_example).stdout.contains("missing")
+    expect run_command("{on_example} --require PEAK").stdout
+      == "0 quakes from 270 arrivals, with 270 left over\n"
+        + missing_for("1 minute", "2027-03-01T00:00:00.000Z")
+  })
+}
