@@ -1396,3 +1396,59 @@ test "a quake's arrivals don't crowd a minute, unless --require removes it" with
         + missing_for("1 minute", "2027-03-01T00:00:00.000Z")
   })
 }
+
+test "every crowded minute is reported, and no other" (seed: u32) with scenarios {
+  var rng = random.new(seed), rows = List<Text>(), outages = "station,from,to\n"
+  min_stations = 3 + rng.below(2)
+  start = rng.choice([on_the_day("23:57:00"), Moment.epoch() - 3m]) else panic("there are two")
+
+  // Each station has about 30 arrivals a minute, which may be at its very start or end.
+  shifts = List.filled_by(4, _ => 1_999_999us * rng.below(2))
+  var is_crowded = List<Bool>()
+  for minute in 0..6 {
+    from = start + 1m * minute
+    var busy = 0
+    for station, name in ["PEAK", "RIM", "LAVA", "HUT"] {
+      first = from + shifts[station]
+      waves = rng.choice(["PP", "PS", "SP", "SS"]) else panic("there are four")
+      var usable = 30 + rng.below(2)
+      for beat in 0..usable {
+        moment = if beat < 30 { first + 2s * beat } else { from + 31s }
+        rows.push("{name},{Char(waves[beat % 2])},{time.format(moment)}\n")
+      }
+
+      // Some don't count.
+      if rng.chance(0.3) {
+        rows.push("{name},{waves[..1]},{time.format(first + 8s + 1ms)}\n")
+      }
+
+      if rng.chance(0.4) {
+        outages += "{name},{time.format(first + 20s)},{time.format(first + 20s)}\n"
+        usable -= 1
+      }
+
+      if usable >= 30 { busy += 1 }
+    }
+
+    is_crowded.push(busy >= min_stations)
+  }
+
+  var expected = ""
+  for minute in 0..6 {
+    if not is_crowded[minute] or (minute > 0 and is_crowded[minute - 1]) { continue }
+    length = is_crowded[minute..].find(false) else (6 - minute)
+    expected += missing_for(
+      length.with_noun("minute", "minutes"),
+      time.format_ms(start + 1m * minute),
+    )
+  }
+
+  // No quake can have 21 arrivals, so all are left over.
+  options = "{on_example} --outages outages --min-stations {min_stations} --min-arrivals 21"
+  with_tool(() => {
+    write_example(rows)
+    write_file("outages", outages)
+    expect run_command(options).stdout.cut('\n').1 == expected[..]
+    expect run_command("{options} --quakes").stderr == expected
+  })
+}
