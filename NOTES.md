@@ -22,6 +22,7 @@ None.
 12. `--quakes` has each quake once, and agrees with the catalog.
 13. No quake is listed that a required station missed.
 14. `--require` never adds, moves or changes a quake.
+15. Every crowded minute is reported, and no other.
 
 ## Other rules
 - By default a quake needs 4 stations and 6 arrivals, each within 150 ms of when it's due.
@@ -48,6 +49,8 @@ None.
   and one during an outage is never a repeat trigger.
 - A repeat trigger is left over, takes no part in the search or the crowding, and is still listed by
   `--assignments`. The first line counts them, unless there are none.
+- The arrivals of a quake that `--require` removed count toward a crowded minute, like any that are left
+  over. So the option can add that caution.
 - An outage includes both of its ends. It's believed even if the station reports an arrival during it,
   so that arrival is left over, and the catalog's first line counts it.
 - The ground is uniform, so waves go in straight lines. Depths are below sea level, so a quake inside

@@ -36,6 +36,17 @@ quake  origin time               east km  north km  depth km  stations  arrivals
 plotting. `--help` lists the other options. It exits with 2 for bad input, and with 3 if the output
 couldn't be written.
 
+## Crowded minutes
+Quakes can come too fast to sort, and a swarm's peak would then read as a lull. So directly under the
+catalog's first line, there's a line for each run of consecutive crowded minutes, earliest first:
+
+      caution   quakes may be missing for 2 minutes from 2027-03-01T00:20:00.000Z, with too many arrivals to sort
+
+A minute of the UTC clock is crowded if at least `--min-stations` stations each have 30 or more arrivals
+left over in it, P and S together. It includes its start but not its end. Repeat triggers and arrivals
+during an outage don't count. With `--quakes` or `--assignments`, these lines go to standard error. The
+exit is still 0.
+
 ## Legs
 One straight line can hide a change, so each leg has its own drift and cautions. This swarm sat at
 8 km for nine hours, and then rose at 5 km/h:
@@ -169,6 +180,9 @@ real quake is found, or that a listed one is real or in the right place.**
   that `--require` removed, and nothing else.
 - The required stations are just those that `--require` named, and a run succeeds only if each is in the
   stations' file.
+- Every crowded minute is in one of the runs that are found, and no other minute is. The runs are in
+  order, with a gap after each, and the catalog has a line for each under its first. How that line words
+  its run, and that it gets to standard error with CSV, are only tested.
 - `--assignments` has each arrival once, with the number of the quake that has it, or a blank if none
   does.
 - The catalog's tables are given each quake once, with that same number, its time, and its counts of

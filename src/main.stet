@@ -118,7 +118,10 @@ fn find_required(stations: [Station], names: [Text]) -> List<Size> {
   }
 }
 
-fn run(options: Options) -> Text {
+// `cautions` has the lines for standard error.
+data Output { text: Text, cautions: List<Text> }
+
+fn run(options: Options) -> Output {
   // The search gets what was read, with its repeat triggers marked, and the options that were
   // given.
   claim before associate(survey, arrivals, min_stations) {
@@ -144,7 +147,7 @@ fn run(options: Options) -> Text {
   claim if succeeds and options.assignments {
     last load_survey returned survey
       and last remove_missed returned ledger
-      and result == report.assignments(survey, ledger)
+      and result.text == report.assignments(survey, ledger)
   }
 
   spec asked = Linking {
@@ -157,10 +160,17 @@ fn run(options: Options) -> Text {
     last load_survey returned survey
       and last remove_missed returned ledger
       and if options.quakes {
-        result == report.quakes_csv(survey, ledger, asked, options.min_leg)
+        result.text == report.quakes_csv(survey, ledger, asked, options.min_leg)
       } else {
-        result == report.catalog(survey, ledger, asked, options.min_leg)
+        result.text == report.catalog(survey, ledger, asked, options.min_leg)
       }
+  }
+
+  // CSV has no place for the cautions that the catalog begins with.
+  claim if succeeds and (options.assignments or options.quakes) {
+    last load_survey returned survey
+      and last remove_missed returned ledger
+      and result.cautions == report.crowding_cautions(survey, ledger)
   }
 
   survey = load_survey(options)
@@ -171,18 +181,23 @@ fn run(options: Options) -> Text {
 
   arrivals = mark_repeat_triggers(survey.network, detections, options.dead_time)
   ledger = remove_missed(survey, associate(survey, arrivals, options.min_stations), required)
-  if options.assignments { return report.assignments(survey, ledger) }
   linking = Linking {
     distance_km: options.swarm_distance,
     gap: options.swarm_gap,
     min_quakes: options.min_swarm,
   }
 
-  if options.quakes {
-    return report.quakes_csv(survey, ledger, linking, options.min_leg)
+  if not options.assignments and not options.quakes {
+    return Output { text: report.catalog(survey, ledger, linking, options.min_leg), cautions: [] }
   }
 
-  report.catalog(survey, ledger, linking, options.min_leg)
+  text = if options.assignments {
+    report.assignments(survey, ledger)
+  } else {
+    report.quakes_csv(survey, ledger, linking, options.min_leg)
+  }
+
+  Output { text, cautions: report.crowding_cautions(survey, ledger) }
 }
 
 fn report_error(exit_code: u8, message: Str) -> u8 {
@@ -195,11 +210,14 @@ fn main() -> u8 {
     last cli.read<Options> returned options and identical(given, options)
   }
 
-  claim if result == 0 and run called { last run returned output and io.printed() == output.bytes }
+  claim if result == 0 and run called {
+    last run returned output and io.printed() == output.text.bytes
+  }
 
   options = cli.read<Options>("quakeswarm") catch e { return cli.report(e) }
   output = run(options) catch e { return report_error(2, e.message) }
-  io.with_stdout(add => add(output)) catch e {
+  for line in output.cautions { io.print_error(line) }
+  io.with_stdout(add => add(output.text)) catch e {
     return report_error(3, "the output is incomplete: {e.text()}")
   }
 

@@ -2,6 +2,7 @@
 import csv
 import time
 import unicode
+import ./crowded { Run, crowded_runs }
 import ./drift { Drift, Shift, fit_drift }
 import ./layout { are_in_line }
 import ./ledger { ArrivalId, Ledger, Quake, stations_of }
@@ -177,6 +178,31 @@ fn headline(survey: Survey, ledger: Ledger) -> Text {
     + "with {ledger.leftovers().size.with_commas()} left over{note}\n"
 }
 
+fn crowding_caution(run: Run) -> Text {
+  length = (run.last - run.first + 1).with_noun("minute", "minutes")
+  start = time.format_ms(Moment.from_seconds(60 * run.first))
+  "  caution   quakes may be missing for {length} from {start}, with too many arrivals to sort"
+}
+
+// Returns a line for each run of crowded minutes, without its line ending.
+pub fn crowding_cautions(survey: Survey, ledger: Ledger) -> List<Text> {
+  spec runs = crowded_runs(survey.network, ledger)
+  claim result.size == runs.size and every i, run in runs { result[i] == crowding_caution(run) }
+
+  crowded_runs(survey.network, ledger).map(run => crowding_caution(run))
+}
+
+// What comes before the sections.
+fn preface(survey: Survey, ledger: Ledger) -> Text {
+  claim if crowding_cautions(survey, ledger) returns lines {
+    result == headline(survey, ledger).bytes + lines.flat_map(line => "{line}\n".bytes)
+  }
+
+  var text = headline(survey, ledger)
+  for line in crowding_cautions(survey, ledger) { text += "{line}\n" }
+  text
+}
+
 fn all_origins(ledger: Ledger) -> List<Origin> { ledger.quakes.map(quake => quake.origin) }
 
 // A part of the catalog. Its members are positions in the ledger.
@@ -229,16 +255,16 @@ fn section_text(survey: Survey, ledger: Ledger, section: Section) -> Text {
 }
 
 pub fn catalog(survey: Survey, ledger: Ledger, linking: Linking, min_leg: LegSize) -> Text {
-  // The text is the headline, each section once and in order, and nothing else.
+  // The text is the preface, each section once and in order, and nothing else.
   claim if sections(survey, ledger, linking, min_leg) returns all {
     if every section in all { section_text(survey, ledger, section) returns _ } {
       result
-        == headline(survey, ledger).bytes
+        == preface(survey, ledger).bytes
           + all.flat_map(section => section_text(survey, ledger, section).bytes)
     }
   }
 
-  var text = headline(survey, ledger)
+  var text = preface(survey, ledger)
   for section in sections(survey, ledger, linking, min_leg) {
     text += section_text(survey, ledger, section)
   }
