@@ -1452,3 +1452,21 @@ test "every crowded minute is reported, and no other" (seed: u32) with scenarios
     expect run_command("{options} --quakes").stderr == expected
   })
 }
+
+// Returns false detections at the example's stations, scattered evenly over a span.
+fn steady_noise(edit rng: random.Rng, count: Size, span: Duration) -> List<Text> {
+  names = "PEAK {all_but_peak}".words().list()
+  List.filled_by(count, _ => {
+    moment = on_the_day("00:00:00") + 1ms * rng.below(span.ms())
+    "{names[rng.below(10)]},{Char("PS"[rng.below(2)])},{time.format(moment)}\n"
+  })
+}
+
+test "ten minutes of noise give no quake in a shallow box at 1e-9" with scenarios {
+  var rng = random.new(1)
+  with_tool(() => {
+    write_example(steady_noise(edit rng, 1200, 10m))
+    expect run_command("{on_example} --max-depth 3 --margin 0 --max-chance 1e-9").stdout
+      .starts_with("0 quakes from 1,200 arrivals, with 1,200 left over")
+  })
+}
