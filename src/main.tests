@@ -1470,3 +1470,27 @@ test "ten minutes of noise give no quake in a shallow box at 1e-9" with scenario
       .starts_with("0 quakes from 1,200 arrivals, with 1,200 left over")
   })
 }
+
+test "steady noise gives no quake at 1e-9, whatever its rate and the search" (seed: u32)
+    with scenarios {
+  var rng = random.new(seed)
+  ground = rng.choice(["", " --max-depth 3 --margin 0", " --max-depth 8 --margin 1"])
+    else panic("there are three")
+  options = "{on_example}{ground} --tolerance {50 + rng.below(950)}ms --max-chance 1e-9"
+  with_tool(() => {
+    write_example(steady_noise(edit rng, 400, 1s * (100 + rng.below(900))))
+    expect run_command(options).stdout.starts_with("0 quakes ")
+  })
+}
+
+test "a clean quake with the fewest arrivals is listed in quiet surroundings" with scenarios {
+  // Two of its four stations give only a P.
+  rows = heard_by("PEAK RIM LAVA HUT", 0s, point(0.5, 0.5, 2.0))
+    .lines()
+    .filter(row => not row.starts_with("HUT,S") and not row.starts_with("LAVA,S"))
+  with_tool(() => {
+    write_example([rows.join("\n")])
+    options = each("", " --max-depth 3 --margin 0", " --tolerance 500ms")
+    expect run_command("{on_example}{options}").stdout.starts_with("1 quake from 6 arrivals")
+  })
+}
