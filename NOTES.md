@@ -33,6 +33,8 @@ None.
   starting arrival, over the time that a slow wave takes to go across and down the ground that's
   searched around their two stations. That's about 13 seconds for the example. A station's
   crowding is left out if it was offline when the quake's wave was due, and gave nothing.
+- A candidate's own arrivals count toward the crowding, so no chance is ever 0. A low enough
+  `--max-chance` refuses even a lone, clean quake: 1e-9 refuses one of 6 arrivals on the example's stations.
 - A burst of noise that's much shorter than that average isn't refused, so it can give false quakes.
 - A candidate is refused if more stations were silent than half of those that heard it. It's then
   tried again without the farthest that heard it, whose arrivals may be strays, and are left over.

@@ -181,8 +181,8 @@ fn Survey.arrivals_needed(
       continue
     }
 
-    // One of a channel's arrivals may be the quake's own.
-    strays.push(stray_chance(count - 1, span * 2, @tolerance))
+    // The question is whether all of them could be strays, so the quake's own counts too.
+    strays.push(stray_chance(count, span * 2, @tolerance))
     total_km += @network.distance_to(seed.station, channel.position)
   }
 
