@@ -1494,3 +1494,31 @@ test "a clean quake with the fewest arrivals is listed in quiet surroundings" wi
     expect run_command("{on_example}{options}").stdout.starts_with("1 quake from 6 arrivals")
   })
 }
+
+// Returns what --assignments prints if these rows, in order of time, end as they're told to.
+fn assigned(groups: [(Text, Str)]) -> CommandResult {
+  rows = groups.flat_map(((lines, ending)) => lines.lines().map(row => "{row},{ending}\n"))
+  by_time = rows.sorted_by(row => row.split(',').list()[2])
+  CommandResult { stdout: "station,wave,time,quake,residual_s\n{by_time.join("")}" }
+}
+
+test "two clean quakes that overlap aren't mixed" with scenarios {
+  first = heard_by("ASH RIM PEAK FARM HUT CAPE", 0s, point(2.0, -1.0, 6.0))
+  second = heard_by("ASH RIM PEAK FARM HUT LAVA", 800ms, point(2.0, -1.0, 5.5))
+  with_tool(() => {
+    write_example([first, second])
+    expect run_command("{on_example} --assignments")
+      == assigned([(first, "1,0.000"), (second, "2,0.000")])
+  })
+}
+
+test "one stray neither loses nor moves a small quake" with scenarios {
+  deep = heard_by("RIM ASH LAVA PEAK", 0s, point(1.0, 0.0, 7.0))
+  shallow = heard_by("RIM LAVA PEAK FARM", 2h, point(1.0, 1.0, 5.0))
+  strays: Text = "MILL,S,2027-03-01T00:00:13.000200Z\nMILL,S,2027-03-01T02:00:12.100200Z\n"
+  with_tool(() => {
+    write_example([deep, shallow, strays])
+    expect run_command("{on_example} --assignments")
+      == assigned([(deep, "1,0.000"), (shallow, "2,0.000"), (strays, ",")])
+  })
+}
