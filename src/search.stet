@@ -4,8 +4,8 @@
 // search skips any block of nodes that can't beat the best so far, so it gives as good an answer as
 // trying every node would.
 import ./grid { Block }
-import ./network { Point }
-import ./survey { Neighbors, Survey }
+import ./network { Point, distance }
+import ./survey { Channel, Neighbors, Survey }
 
 pub data Trial { position: Point, score: F64 }
 
@@ -47,7 +47,7 @@ fn score_bound(survey: Survey, neighbors: Neighbors, block: Block) -> F64 {
     due = wave.seconds - seed.seconds + (wave.bend - seed.bend) / 2.0
     slack = (wave.gradient - seed.gradient).abs().dot(half_size) + (wave.bend + seed.bend) / 2.0
 
-    miss = max((channel.nearest(due).offset - due).abs() - slack, 0.0)
+    miss = max(channel.gap(due) - slack, 0.0)
     window = if channel.wave is :fast { fast_window } else { slow_window }
     if miss < window {
       score += 1.0 - (miss / window).powi(2)
@@ -89,10 +89,26 @@ fn improve(
   }
 }
 
+// Returns a channel without the arrivals that are too early or late to score at any node.
+fn trimmed(survey: Survey, neighbors: Neighbors, channel: Channel) -> Channel? {
+  // At the seed's own station, this wave follows the seed by something from 0 to `lag`.
+  lag = survey.grid.farthest_from(neighbors.seed_position)
+    * (channel.slowness - survey.network.slowness(neighbors.seed_wave))
+  leeway = distance(neighbors.seed_position, channel.position) * channel.slowness
+    + survey.coarse_window(neighbors.seed_wave, channel.wave)
+  onsets = channel.onsets.filter(onset => {
+    min(lag, 0.0) - leeway <= onset.offset <= max(lag, 0.0) + leeway
+  })
+
+  if onsets.is_empty() { none } else { Channel { ..channel, onsets } }
+}
+
 // Returns none if no node in the scope matches enough arrivals.
 pub fn best_node(survey: Survey, neighbors: Neighbors, scope: Scope = Scope {}) -> Trial? {
+  channels = neighbors.channels.filter_map(channel => trimmed(survey, neighbors, channel))
+  nearby = Neighbors { ..neighbors, channels }
   var best: Trial? = none
   whole = survey.grid.whole
-  improve(survey, neighbors, scope, whole, score_bound(survey, neighbors, whole), edit best)
+  improve(survey, nearby, scope, whole, score_bound(survey, nearby, whole), edit best)
   best
 }

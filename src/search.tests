@@ -72,3 +72,13 @@ test "any of a quake's arrivals leads to the node that it's on" {
   trial = best_node(survey, survey.neighbors(ledger, each(0..16))) else panic("nothing was found")
   expect trial.position == origin.position
 }
+
+test "trimming keeps every arrival of a quake, wherever it is in the box" (seed: u32) {
+  var rng = random.new(seed)
+  survey = volcano.survey()
+  at = survey.grid.confine(point(15.0 * rng.normal(), 15.0 * rng.normal(), 15.0 * rng.normal()))
+  ledger = Ledger(by_time(shake(survey.network, origin_at(0.0, at.x, at.y, at.z))), 4)
+  neighbors = survey.neighbors(ledger, rng.below(16))
+  expect neighbors.channels.size == 16
+  expect neighbors.channels.all(channel => trimmed(survey, neighbors, channel) == channel)
+}

@@ -6,6 +6,9 @@ import ./network { Arrival, Network, Origin, Point, Wave, seconds, is_usable }
 
 pub type Tolerance = Duration where 1ms <= it <= 60s, "has to be from 1ms to 60s"
 
+// It's much quicker to look at each of this many arrivals than to bisect them.
+const few_onsets = 6
+
 pub data Survey {
   network: Network,
   grid: Grid,
@@ -73,6 +76,19 @@ pub fn Channel.nearest(self, offset: F64) -> Onset {
   earlier = @onsets[after - 1]
   later = @onsets.get(after) else return earlier
   if offset - earlier.offset <= later.offset - offset { earlier } else { later }
+}
+
+// Returns how many seconds the nearest arrival is from this offset.
+pub fn Channel.gap(self, offset: F64) -> F64 {
+  if @onsets.size > few_onsets { return (@nearest(offset).offset - offset).abs() }
+
+  var least = F64.infinity()
+  for onset in @onsets {
+    gap = (onset.offset - offset).abs()
+    least = if gap < least { gap } else { least }
+  }
+
+  least
 }
 
 pub spec fn are_usable(network: Network, arrivals: [Arrival], channels: [Channel]) -> Bool {

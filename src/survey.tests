@@ -59,3 +59,12 @@ test "a station that's buried under another takes no ground from the search" (se
     if usual.grid.contains(near) { expect searched.contains(near) }
   }
 }
+
+test "a channel's gap is to its nearest arrival, however many it has" (seed: u32) {
+  var rng = random.new(seed)
+  offsets = List.filled_by(1 + rng.below(2 * few_onsets), _ => rng.normal()).sorted_by(at => at)
+  onsets = offsets.map(offset => Onset { id: 0, offset })
+  channel = Channel { station: 0, wave: :fast, position: Point.zero(), slowness: 0.2, onsets }
+  due = 2.0 * rng.normal()
+  expect channel.gap(due) == offsets.map(offset => (offset - due).abs()).min()
+}
