@@ -116,7 +116,8 @@ is left over. **A long dead time costs real overlapping quakes,** whose waves ar
 
 ## How it works
 Each arrival is tried against the origins on a coarse underground grid, and the best is refined off
-the grid. A candidate gains support from each arrival that's on time, and loses some for each station
+the grid. That can mix two quakes or take in a stray, so a few of a small quake's arrivals are tried again on a
+grid that's eight times as fine, for a better supported quake. A candidate gains support from each arrival that's on time, and loses some for each station
 that was online and silent though a farther one heard it. The best supported quakes are accepted
 first, and the leftovers are searched again until they give nothing new.
 

@@ -4,12 +4,18 @@ import ./ledger { ArrivalId, Ledger, Quake, stations_of }
 import ./locate { locate }
 import ./network { Arrival, is_usable }
 import ./search { Scope, Trial, best_node }
-import ./support { is_in_earshot, points_for, support }
+import ./support { arrival_points, is_in_earshot, points_for, support }
 import ./survey { Neighbors, Survey, are_usable, is_on_time }
 
 // A node on the wide grid is only refined if it has this share of the narrow grid's best score.
 // It's under 1 because two grids' nodes miss a quake by different amounts.
 const rival_share = 0.9
+
+// A closer look is on a grid with this many steps for each of the usual one's.
+const fine_steps = 8
+
+// More arrivals than this pin a quake down, so that a closer look would only trade near ties.
+const small_quake = 14
 
 data Candidate { seed: ArrivalId, quake: Quake, support: Int }
 
@@ -39,7 +45,7 @@ fn propose(survey: Survey, ledger: Ledger, seed: ArrivalId) -> Candidate? {
   neighbors = survey.neighbors(ledger, seed)
   narrow = survey.narrow_at(arrival.time)
   trial = best_node(narrow, neighbors)
-  inside = candidate_from(narrow, ledger, seed, neighbors, trial)
+  inside = best_candidate(narrow, ledger, seed, neighbors, trial)
 
   wide = survey.wide_at(arrival.time) else return inside
   scope = Scope {
@@ -51,6 +57,48 @@ fn propose(survey: Survey, ledger: Ledger, seed: ArrivalId) -> Candidate? {
     else return inside
   if narrow.grid.contains(rival.quake.origin.position) { return inside }
   if inside is some(first) and first.support >= rival.support { inside } else { rival }
+}
+
+// The coarse grid's windows are wide, so its best node may be one that mixes two quakes, or takes
+// in a stray. A closer look, on a fine grid, may then find a quake that's better supported.
+fn best_candidate(
+  survey: Survey,
+  ledger: Ledger,
+  seed: ArrivalId,
+  neighbors: Neighbors,
+  node: Trial?,
+) -> Candidate? {
+  claim if result is some(candidate)
+      and are_usable(survey.network, ledger.arrivals, neighbors.channels) {
+    is_sound(survey, ledger.arrivals, candidate.quake)
+  }
+
+  trial = try node
+  coarse = candidate_from(survey, ledger, seed, neighbors, trial)
+  quake = coarse?.quake else locate(survey, ledger, neighbors, trial.position)
+  if not is_worth_closer_look(ledger.arrivals, seed, quake.picks) { return coarse }
+
+  fine = Survey { ..survey, grid: survey.grid.subdivided(fine_steps) }
+  scope = Scope { least: F64(coarse?.support else 0) / F64(arrival_points) }
+  closer = candidate_from(fine, ledger, seed, neighbors, best_node(fine, neighbors, scope))
+    else return coarse
+  first = coarse else return closer
+  if closer.support > first.support and closer.quake.picks != first.quake.picks {
+    closer
+  } else {
+    first
+  }
+}
+
+// A closer look from every seed would double the time. So it's only taken if the coarse grid
+// led to a small quake, from its first two arrivals, and from any that it passed over for another
+// of the same wave at that station.
+fn is_worth_closer_look(arrivals: [Arrival], seed: ArrivalId, picks: [ArrivalId]) -> Bool {
+  if picks.size > small_quake { return false }
+  if picks.find(seed) is some(place) { return place < 2 }
+  picks.any(id => {
+    arrivals[id].station == arrivals[seed].station and arrivals[id].wave == arrivals[seed].wave
+  })
 }
 
 // Returns the quake that's found by starting at a node, if it's good enough to accept.

@@ -1,4 +1,5 @@
 // The box of ground that's searched, and the coarse grid of trial origins that fills it.
+import arrays
 import ./ground { Ground }
 import ./network { Point, Station }
 
@@ -89,6 +90,18 @@ pub fn Grid.with_offline(self, online: [Station], offline: [Station]) -> Grid {
   landmarks = online.map(station => station.position)
   listed = landmarks + offline.map(station => station.position)
   Grid { ..self, landmarks, ground: Ground(landmarks, listed, @spots) }
+}
+
+// Returns the same box and ground, with each step between nodes cut into this many parts.
+pub fn Grid.subdivided(self, parts: Int) -> Grid {
+  require parts >= 1
+
+  whole = Block {
+    first: arrays.map(@whole.first, number => number * parts),
+    last: arrays.map(@whole.last, number => number * parts),
+  }
+
+  Grid { ..self, step: @step.scale(1.0 / F64(parts)), whole }
 }
 
 fn step_count(length: F64, spacing: Spacing) -> Int { max(as_int((length / spacing).ceil()), 1) }

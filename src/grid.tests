@@ -23,6 +23,14 @@ test "the grid covers the stations and the margin, in steps of at most the spaci
   expect grid.farthest_from(Point { x: 2.0, y: 6.0, z: 7.0 }) == 9.0
 }
 
+test "a subdivided grid has the same corners, and shorter steps" {
+  grid = sample_grid(5.0) else panic("that's below the stations")
+  fine = grid.subdivided(4)
+  expect fine.whole.last == [12, 12, 8] and fine.cell_radius() == grid.cell_radius() / 4.0
+  expect fine.center(fine.whole) == grid.center(grid.whole)
+  expect fine.half_size(fine.whole) == grid.half_size(grid.whole)
+}
+
 test "a point outside the box is moved to its edge" {
   grid = sample_grid(5.0) else panic("that's below the stations")
   inside = Point { x: 1.0, y: 1.0, z: 3.0 }

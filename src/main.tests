@@ -291,7 +291,7 @@ test "--swarm-distance decides how far apart a swarm's quakes can be" with scena
   })
 }
 
-test "--spacing decides whether the grid is fine enough to untangle two quakes" with scenarios {
+test "two quakes that are far apart are untangled, even from a coarse grid" with scenarios {
   // This quake is 4 km under NORTH, at 12:00:01.
   second = """
     MID,P,2027-01-08T12:00:02.970Z
@@ -305,7 +305,7 @@ test "--spacing decides whether the grid is fine enough to untangle two quakes" 
   with_tool(() => {
     write_file("arrivals", "{arrivals}\n{second}")
     expect headline("") == "2 quakes from 16 arrivals, with 1 left over"
-    expect headline("--spacing 100") == "2 quakes from 16 arrivals, with 3 left over"
+    expect headline("--spacing 100") == "2 quakes from 16 arrivals, with 1 left over"
   })
 }
 
@@ -1520,5 +1520,18 @@ test "one stray neither loses nor moves a small quake" with scenarios {
     write_example([deep, shallow, strays])
     expect run_command("{on_example} --assignments")
       == assigned([(deep, "1,0.000"), (shallow, "2,0.000"), (strays, ",")])
+  })
+}
+
+test "--spacing decides whether the grid is fine enough to tell a stray from a quake"
+    with scenarios {
+  with_tool(() => {
+    write_example([
+      heard_by("RIM ASH LAVA PEAK", 0s, point(1.0, 0.0, 7.0)),
+      "MILL,S,2027-03-01T00:00:13.000200Z\n",
+    ])
+    expect run_command(on_example).stdout.starts_with("1 quake from 9 arrivals, with 1 left over")
+    expect run_command("{on_example} --spacing 100").stdout
+      == "0 quakes from 9 arrivals, with 9 left over\n"
   })
 }

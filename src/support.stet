@@ -3,7 +3,7 @@
 import ./network { Network, Origin, Wave, is_offline_at }
 
 // What an arrival that's exactly on time adds to a candidate's support.
-const arrival_points = 1000
+pub const arrival_points = 1000
 
 // What a silent station takes away.
 const silence_points = 1000
