@@ -93,6 +93,13 @@ fn crowded_minutes(network: Network, ledger: Ledger) -> List<Minute> {
 // The minutes from `first` to `last`, including both.
 pub data Run { first: Minute, last: Minute }
 
+// The runs are in order, none is empty, and there's a gap after each.
+spec fn are_apart(runs: [Run]) -> Bool {
+  every i, run in runs {
+    run.first <= run.last and (i == 0 or runs[i - 1].last + 1 < run.first)
+  }
+}
+
 // Returns the runs of consecutive crowded minutes, earliest first.
 pub fn crowded_runs(network: Network, ledger: Ledger) -> List<Run> {
   // Every crowded minute is in a run, and no other.
@@ -101,6 +108,8 @@ pub fn crowded_runs(network: Network, ledger: Ledger) -> List<Run> {
       (any run in result { run.first <= minute <= run.last }) == is_crowded(network, ledger, minute)
     }
   }
+
+  claim are_apart(result)
 
   runs_of(crowded_minutes(network, ledger).sorted())
 }
@@ -111,10 +120,7 @@ fn runs_of(minutes: [Minute]) -> List<Run> {
     (any run in result { run.first <= minute <= run.last }) == minutes.has(minute)
   }
 
-  // None is empty, and there's a gap after each.
-  claim every i, run in result {
-    run.first <= run.last and (i == 0 or result[i - 1].last + 1 < run.first)
-  }
+  claim are_apart(result)
 
   var runs = List<Run>()
   for done, minute in minutes {
@@ -124,10 +130,7 @@ fn runs_of(minutes: [Minute]) -> List<Run> {
       done == 0
     }
 
-    invariant every i, run in runs {
-      run.first <= run.last and (i == 0 or runs[i - 1].last + 1 < run.first)
-    }
-
+    invariant are_apart(runs)
     invariant every earlier in minutes[..done] {
       any run in runs { run.first <= earlier <= run.last }
     }
