@@ -43,6 +43,8 @@ None.
   as the farthest aren't the quake's own.
 - A required station is excused, as any silent one is, if it was offline at any moment within the tolerance
   of when either wave was due. The quake gets no mark, and the other required stations still have to hear it.
+- Only a candidate with 14 arrivals or fewer gets a closer look, on a grid with eight steps for each of
+  `--spacing`'s. What's found there wins if it has other arrivals, and is better supported.
 - Between candidates with equal support, the one that was found from the earlier arrival wins. An
   accepted quake never gives an arrival back.
 - Rows with the same station, wave and time are one arrival. Rows that differ at all are two.

@@ -116,10 +116,10 @@ is left over. **A long dead time costs real overlapping quakes,** whose waves ar
 
 ## How it works
 Each arrival is tried against the origins on a coarse underground grid, and the best is refined off
-the grid. That can mix two quakes or take in a stray, so a few of a small quake's arrivals are tried again on a
-grid that's eight times as fine, for a better supported quake. A candidate gains support from each arrival that's on time, and loses some for each station
-that was online and silent though a farther one heard it. The best supported quakes are accepted
-first, and the leftovers are searched again until they give nothing new.
+the grid. That can mix two quakes or take in a stray, so a few of a small quake's arrivals are tried
+again on a grid that's eight times as fine. A candidate gains support from each arrival that's on time,
+and loses some for each station that was online and silent though a farther one heard it. The best
+supported quakes are accepted first, and the leftovers are searched again until they give nothing new.
 
 Drift is the straight line that best fits a swarm, and ± is its 99% margin from the quakes' scatter.
 A quake that's marked `at edge` is at the surface or the limit of the search, and may be beyond it.
@@ -129,7 +129,7 @@ A swarm gets a `caution` line for each kind of mark, since its drift may be wron
 It also gets one if a station that it used was offline at some of its origin times but not all, since
 losing a station shifts the positions.
 
-A day with a quake every 5 seconds (337,000 arrivals at 10 stations) takes about 40 seconds on four
+A day with a quake every 5 seconds (337,000 arrivals at 10 stations) takes about 30 seconds on four
 cores. Many false detections, a fine `--spacing` or a very wide `--margin` make it much slower.
 While a station is offline, the ground around it is searched separately, which takes about 40% longer,
 or twice as long if it stands far outside the others. Terrain of 500 rows takes 10 to 20% longer.
@@ -137,6 +137,21 @@ Dividing a swarm of 17,000 quakes into legs adds about a second. That grows with
 size, to about 25 seconds for 85,000.
 
 ## Limits
+The counts are for made-up quakes under the example's stations.
+- **A busy swarm loses small quakes.** At two a second, heard by five stations, nearly all are lost, and
+  the minutes are crowded. But a minute with fewer leftovers gets no caution: at one every 2 seconds,
+  heard by four stations, about one in seven is lost or mixed without one.
+- **Two small quakes that overlap can still be mixed,** if the mixture is better supported or nearly so.
+  Of 4,000 pairs that were 0.2 to 2 s and under 1 km apart, each heard exactly by four stations, about 10
+  gave an unmarked quake over 2 km off, and about 80 were listed as one. With picking errors of 20 ms for
+  P and 40 ms for S, about 55 were that far off. With six stations, hardly any were.
+- **A stray that nearly fits can be taken into a small quake, and move it.** Of 20,000 quakes, each heard
+  exactly by four stations and with one stray, about 200 moved over 0.5 km. None was lost, or put over
+  2 km off with no mark. More strays make that likelier, and so does ground that's only searched for an
+  offline station, since the finer grid isn't used there.
+- **`--max-chance` is an estimate, for steady noise.** That gave about a fifth of the quakes that it allows
+  at the default options, half with `--tolerance 500ms`, and 1.5 times as many with `--tolerance 2s`. A
+  very low value refuses real, small quakes too, and so may a small searched box when they're frequent.
 - Legs may miss or understate a change that's small, or has fewer than `--min-leg` quakes so far.
 - Losing a station can shift the positions enough to start a leg. Only the swarm gets the caution then,
   if the network didn't change within either leg.
@@ -178,7 +193,7 @@ real quake is found, or that a listed one is real or in the right place.**
   trigger nor during an outage. Marking loses no arrival.
 - The search is given your speeds, tolerance, minimums and `--max-chance`, and the report is given your
   `--min-leg` and swarm options. A run that succeeds prints the report of that search, less the quakes
-  that `--require` removed, and nothing else.
+  that `--require` removed, and nothing else on standard output.
 - The required stations are just those that `--require` named, and a run succeeds only if each is in the
   stations' file.
 - Every crowded minute is in one of the runs that are found, and no other minute is. The runs are in
@@ -208,7 +223,9 @@ The proofs say nothing of a run that panics.
   candidate or a better supported one.
 - That an offline station doesn't raise the number of arrivals that a quake needs, and that an outage
   lowers it only if one of the quake's waves fell in it.
-- That a small quake is still found when a farther station has a stray arrival.
+- That a small quake is seldom lost or misplaced when another overlaps it, or a farther station has a stray.
+- That steady noise gives at most twice the quakes that `--max-chance` allows, and that a clean quake in
+  quiet surroundings is listed.
 - That a station in a borehole under another doesn't hide the quakes above it.
 - That repeat triggers don't affect the search or the crowding.
 - That terrain is searched, takes away no ground, and doesn't widen the search.
