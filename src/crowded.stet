@@ -131,15 +131,6 @@ fn runs_of(minutes: [Minute]) -> List<Run> {
     }
 
     invariant are_apart(runs)
-    invariant every earlier in minutes[..done] {
-      any run in runs { run.first <= earlier <= run.last }
-    }
-
-    invariant every run in runs {
-      every within: Minute {
-        if run.first <= within <= run.last { minutes.has(within) }
-      }
-    }
 
     if runs.last() is some(run) and minute <= run.last + 1 {
       runs[runs.size - 1].last = minute

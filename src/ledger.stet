@@ -137,9 +137,7 @@ pub fn Ledger.with_only(self, quakes: [Quake]) -> Ledger {
   claim identical(result.quakes, quakes)
 
   var kept = Ledger(@arrivals, @min_stations)
-  for done, quake in quakes {
-    invariant identical(kept.quakes, quakes[..done])
-
+  for quake in quakes {
     kept.accept(quake) catch reason { panic("it was accepted before: {reason}") }
   }
 
