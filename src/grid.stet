@@ -1,5 +1,4 @@
 // The box of ground that's searched, and the coarse grid of trial origins that fills it.
-import arrays
 import ./ground { Ground }
 import ./network { Point, Station }
 
@@ -96,9 +95,10 @@ pub fn Grid.with_offline(self, online: [Station], offline: [Station]) -> Grid {
 pub fn Grid.subdivided(self, parts: Int) -> Grid {
   require parts >= 1
 
-  whole = Block {
-    first: arrays.map(@whole.first, number => number * parts),
-    last: arrays.map(@whole.last, number => number * parts),
+  var whole = @whole
+  for axis in 0..3 {
+    whole.first[axis] *= parts
+    whole.last[axis] *= parts
   }
 
   Grid { ..self, step: @step.scale(1.0 / F64(parts)), whole }
