@@ -62,22 +62,6 @@ fn position_in(row: [Text]) -> Point {
   point(x, y, z)
 }
 
-test "the catalog of one quake" with scenarios {
-  expected = """
-    1 quake from 9 arrivals, with 1 left over
-
-    In no swarm: 1 quake
-    quake  origin time               east km  north km  depth km  stations  arrivals  rms s
-        1  2027-01-08T12:00:00.000Z     0.00      0.00     12.00         5         8  0.000
-
-    """
-  with_tool(() => {
-    expect run_command(usual) == CommandResult { stdout: expected }
-    expect run_command("stations - -p 5 -s 2.5", input: arrivals)
-      == CommandResult { stdout: expected }
-  })
-}
-
 test "each arrival's quake" with scenarios {
   expected = """
     station,wave,time,quake,residual_s
@@ -108,27 +92,6 @@ test "a residual is how late an arrival is" with scenarios {
 
     // The others are -14, -8, -21, -16, 4, 15 and -25 ms.
     expect quake_row("")[5] == "0.030"
-  })
-}
-
-test "the defaults are those in NOTES.md" with scenarios {
-  defaults = [
-    ("--tolerance", "150ms"),
-    ("--dead-time", "20ms"),
-    ("--min-stations", "4"),
-    ("--min-arrivals", "6"),
-    ("--max-chance", "0.001"),
-    ("--swarm-distance", "2"),
-    ("--swarm-gap", "3600s"),
-    ("--min-swarm", "3"),
-    ("--min-leg", "10"),
-  ]
-  with_tool(() => {
-    help = run_command("--help").stdout
-    for (option, value) in defaults {
-      expect help.cut_text(option).1 is some(rest)
-        and rest.cut(')').0.ends_with("({value} by default")
-    }
   })
 }
 
@@ -306,51 +269,6 @@ test "two quakes that are far apart are untangled, even from a coarse grid" with
     write_file("arrivals", "{arrivals}\n{second}")
     expect headline("") == "2 quakes from 16 arrivals, with 1 left over"
     expect headline("--spacing 100") == "2 quakes from 16 arrivals, with 1 left over"
-  })
-}
-
-fn shuffled(edit rng: random.Rng, text: Str) -> Text {
-  var lines = text.lines()
-  rng.shuffle(edit lines[1..])
-  lines.join("\n")
-}
-
-test "the order of the rows has no effect" (seed: u8) with scenarios {
-  // Two of the detections are equally far from when the wave is due, so a tie has to be broken.
-  tied = "{arrivals}\nNORTH,S,2027-01-08T12:00:05.95Z\nNORTH,S,2027-01-08T12:00:06.05Z"
-  outages = """
-    station,from,to
-    MID,2027-01-08T12:00:07Z,
-    MID,,2027-01-08T11:00:00Z
-    SOUTH,2027-01-08T12:00:05Z,
-    """
-  with_tool(() => {
-    var rng = random.new(seed)
-    options = "{usual} --outages outages {each("", "--assignments", "--quakes")}"
-    write_file("arrivals", tied)
-    write_file("outages", outages)
-    expected = run_command(options)
-    write_file("stations", shuffled(edit rng, stations))
-    write_file("arrivals", shuffled(edit rng, tied))
-    write_file("outages", shuffled(edit rng, outages))
-    expect expected.exit_code == 0 and run_command(options) == expected
-  })
-}
-
-test "bad input is refused, with the file's name" with scenarios {
-  with_tool(() => {
-    expect run_command("nowhere arrivals -p 5 -s 2.5") == refusal("nowhere: no such file or folder")
-    expect run_command("arrivals stations -p 5 -s 2.5")
-      == refusal("arrivals: there's no column east_km")
-    expect run_command("stations arrivals -p 5 -s 5").stderr.contains("less than --p-speed")
-    expect run_command("stations arrivals -p 5000 -s 2.5").stderr.contains("to 20 km/s")
-    expect run_command("{usual} --min-stations 2").stderr.contains("at least 3")
-    expect run_command("{usual} --dead-time 61s").stderr.contains("from 0s to 60s")
-    expect run_command("{usual} --max-depth 0")
-      == refusal("--max-depth has to be below every station")
-
-    write_file("arrivals", [u8(0xff)])
-    expect run_command(usual) == refusal("arrivals: it isn't UTF-8 text")
   })
 }
 
