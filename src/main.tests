@@ -95,57 +95,6 @@ test "a residual is how late an arrival is" with scenarios {
   })
 }
 
-test "--tolerance decides whether a late arrival is taken" with scenarios {
-  with_tool(() => {
-    write_file("arrivals", "{arrivals}\nNORTH,S,2027-01-08T12:00:06.1Z")
-    expect headline("") == "1 quake from 10 arrivals, with 1 left over"
-    expect headline("--tolerance 10ms") == "1 quake from 10 arrivals, with 2 left over"
-  })
-}
-
-test "--max-chance decides whether a quake stands out from stray arrivals" with scenarios {
-  // Each of the quake's eight channels gets a stray, a second after the one before.
-  var crowded: Text = arrivals
-  for i, row in ["MID,P", "EAST,S", "NORTH,P", "WEST,S", "SOUTH,P", "MID,S", "EAST,P", "WEST,P"] {
-    crowded += "\n{row},2027-01-08T11:59:{52 + i}Z"
-  }
-
-  with_tool(() => {
-    write_file("arrivals", crowded)
-    expect headline("") == "1 quake from 17 arrivals, with 9 left over"
-    expect headline("--max-chance 1e-12") == "0 quakes from 17 arrivals, with 17 left over"
-  })
-}
-
-test "--margin decides how far past the stations a quake can be" with scenarios {
-  // These are as far from the quake as the usual ones, but all are at least 5 km to its east.
-  to_the_east = """
-    station,east_km,north_km,elevation_km
-    MID,7.2,0,-2.4
-    EAST,5,0,0
-    NORTH,5.4,7.2,0
-    WEST,5.4,-7.2,0
-    SOUTH,16,0,0
-    """
-  with_tool(() => {
-    write_file("stations", to_the_east)
-    expect quake_row("--margin 6") == ["0.00", "0.00", "12.00", "5", "8", "0.000"]
-
-    held = quake_row("--margin 4.5")
-    expect held[0] == "0.50" and held.last_items(2) == ["at", "edge"]
-  })
-}
-
-test "the options that refuse or flag a quake" with scenarios {
-  nothing = CommandResult { stdout: "0 quakes from 9 arrivals, with 9 left over\n" }
-  with_tool(() => {
-    expect run_command("{usual} --min-stations 5").stdout.starts_with("1 quake ")
-    expect run_command("{usual} --min-stations 6") == nothing
-    expect run_command("{usual} --min-arrivals 9") == nothing
-    expect run_command("{usual} --max-depth 11.8").stdout.ends_with("  at edge\n")
-  })
-}
-
 test "outages excuse the stations that missed a quake" with scenarios {
   with_tool(() => {
     write_file("stations", "{stations}\nA,1,0,0\nB,0,1,0\nC,1,1,0\n")
@@ -251,24 +200,6 @@ test "--swarm-distance decides how far apart a swarm's quakes can be" with scena
     write_file("arrivals", "{arrivals}\n{again}\n{deeper}")
     expect run_command("{usual} --swarm-distance 1.1").stdout.contains("\nSwarm 1: 3 quakes in ")
     expect run_command("{usual} --swarm-distance 0.9").stdout.contains("\nIn no swarm: 3 quakes\n")
-  })
-}
-
-test "two quakes that are far apart are untangled, even from a coarse grid" with scenarios {
-  // This quake is 4 km under NORTH, at 12:00:01.
-  second = """
-    MID,P,2027-01-08T12:00:02.970Z
-    EAST,P,2027-01-08T12:00:03.209Z
-    NORTH,P,2027-01-08T12:00:01.8Z
-    WEST,P,2027-01-08T12:00:03.668Z
-    MID,S,2027-01-08T12:00:04.940Z
-    EAST,S,2027-01-08T12:00:05.418Z
-    NORTH,S,2027-01-08T12:00:02.6Z
-    """
-  with_tool(() => {
-    write_file("arrivals", "{arrivals}\n{second}")
-    expect headline("") == "2 quakes from 16 arrivals, with 1 left over"
-    expect headline("--spacing 100") == "2 quakes from 16 arrivals, with 1 left over"
   })
 }
 
@@ -1368,88 +1299,5 @@ test "every crowded minute is reported, and no other" (seed: u32) with scenarios
     write_file("outages", outages)
     expect run_command(options).stdout.cut('\n').1 == expected[..]
     expect run_command("{options} --quakes").stderr == expected
-  })
-}
-
-// Returns false detections at the example's stations, scattered evenly over a span.
-fn steady_noise(edit rng: random.Rng, count: Size, span: Duration) -> List<Text> {
-  names = "PEAK {all_but_peak}".words().list()
-  List.filled_by(count, _ => {
-    moment = on_the_day("00:00:00") + 1ms * rng.below(span.ms())
-    "{names[rng.below(10)]},{Char("PS"[rng.below(2)])},{time.format(moment)}\n"
-  })
-}
-
-test "ten minutes of noise give no quake in a shallow box at 1e-9" with scenarios {
-  var rng = random.new(1)
-  with_tool(() => {
-    write_example(steady_noise(edit rng, 1200, 10m))
-    expect run_command("{on_example} --max-depth 3 --margin 0 --max-chance 1e-9").stdout
-      .starts_with("0 quakes from 1,200 arrivals, with 1,200 left over")
-  })
-}
-
-test "steady noise gives no quake at 1e-9, whatever its rate and the search" (seed: u32)
-    with scenarios {
-  var rng = random.new(seed)
-  ground = rng.choice(["", " --max-depth 3 --margin 0", " --max-depth 8 --margin 1"])
-    else panic("there are three")
-  options = "{on_example}{ground} --tolerance {50 + rng.below(950)}ms --max-chance 1e-9"
-  with_tool(() => {
-    write_example(steady_noise(edit rng, 400, 1s * (100 + rng.below(900))))
-    expect run_command(options).stdout.starts_with("0 quakes ")
-  })
-}
-
-test "a clean quake with the fewest arrivals is listed in quiet surroundings" with scenarios {
-  // Two of its four stations give only a P.
-  rows = heard_by("PEAK RIM LAVA HUT", 0s, point(0.5, 0.5, 2.0))
-    .lines()
-    .filter(row => not row.starts_with("HUT,S") and not row.starts_with("LAVA,S"))
-  with_tool(() => {
-    write_example([rows.join("\n")])
-    options = each("", " --max-depth 3 --margin 0", " --tolerance 500ms")
-    expect run_command("{on_example}{options}").stdout.starts_with("1 quake from 6 arrivals")
-  })
-}
-
-// Returns what --assignments prints if these rows, in order of time, end as they're told to.
-fn assigned(groups: [(Text, Str)]) -> CommandResult {
-  rows = groups.flat_map(((lines, ending)) => lines.lines().map(row => "{row},{ending}\n"))
-  by_time = rows.sorted_by(row => row.split(',').list()[2])
-  CommandResult { stdout: "station,wave,time,quake,residual_s\n{by_time.join("")}" }
-}
-
-test "two clean quakes that overlap aren't mixed" with scenarios {
-  first = heard_by("ASH RIM PEAK FARM HUT CAPE", 0s, point(2.0, -1.0, 6.0))
-  second = heard_by("ASH RIM PEAK FARM HUT LAVA", 800ms, point(2.0, -1.0, 5.5))
-  with_tool(() => {
-    write_example([first, second])
-    expect run_command("{on_example} --assignments")
-      == assigned([(first, "1,0.000"), (second, "2,0.000")])
-  })
-}
-
-test "one stray neither loses nor moves a small quake" with scenarios {
-  deep = heard_by("RIM ASH LAVA PEAK", 0s, point(1.0, 0.0, 7.0))
-  shallow = heard_by("RIM LAVA PEAK FARM", 2h, point(1.0, 1.0, 5.0))
-  strays: Text = "MILL,S,2027-03-01T00:00:13.000200Z\nMILL,S,2027-03-01T02:00:12.100200Z\n"
-  with_tool(() => {
-    write_example([deep, shallow, strays])
-    expect run_command("{on_example} --assignments")
-      == assigned([(deep, "1,0.000"), (shallow, "2,0.000"), (strays, ",")])
-  })
-}
-
-test "--spacing decides whether the grid is fine enough to tell a stray from a quake"
-    with scenarios {
-  with_tool(() => {
-    write_example([
-      heard_by("RIM ASH LAVA PEAK", 0s, point(1.0, 0.0, 7.0)),
-      "MILL,S,2027-03-01T00:00:13.000200Z\n",
-    ])
-    expect run_command(on_example).stdout.starts_with("1 quake from 9 arrivals, with 1 left over")
-    expect run_command("{on_example} --spacing 100").stdout
-      == "0 quakes from 9 arrivals, with 9 left over\n"
   })
 }

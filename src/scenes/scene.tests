@@ -21,11 +21,17 @@ pub fn csv_file(header: Str, lines: [Text]) -> Text {
   "{header}\n" + lines.map(line => "{line}\n").join("")
 }
 
+pub fn on_the_day(clock: Str) -> Moment {
+  time.parse("2027-03-01T{clock}Z") else panic("that's a time")
+}
+
+pub fn Scene.station_names(self) -> List<Text> { @stations.map(row => "{row.cut(',').0}") }
+
 fn Scene.stations_file(self) -> Text {
   csv_file("station,east_km,north_km,elevation_km", @stations)
 }
 
-// Returns the rows for a quake that comes this long after 2027-03-01T00:00:10Z. It begins a little
+// Returns the rows for a quake that comes this long after 00:00:10 on the day. It begins a little
 // late, so that no small error can change how its time is printed.
 //
 // Every station hears both waves exactly, unless `heard_by` names just some, as in "A B". `lost`
@@ -37,7 +43,7 @@ pub fn Scene.waves(
   heard_by: Str? = none,
   lost: Str = "",
 ) -> List<Text> {
-  start = time.parse("2027-03-01T00:00:10.0002Z") else panic("that's a time")
+  start = on_the_day("00:00:10.0002")
   var heard = List<Text>()
   for station in input.parse_stations(@stations_file()) {
     if heard_by is some(names) and not names.words().has(station.name) { continue }
