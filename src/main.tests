@@ -95,16 +95,6 @@ test "a residual is how late an arrival is" with scenarios {
   })
 }
 
-test "outages excuse the stations that missed a quake" with scenarios {
-  with_tool(() => {
-    write_file("stations", "{stations}\nA,1,0,0\nB,0,1,0\nC,1,1,0\n")
-    expect run_command(usual).stdout.starts_with("0 quakes ")
-
-    write_file("outages", "station,from,to\nA,2027-01-08T11:00:00Z,2027-01-08T13:00:00Z\n")
-    expect run_command("{usual} --outages outages").stdout.starts_with("1 quake ")
-  })
-}
-
 // Returns the arrivals of both waves at every station, with speeds of 5 and 2.8 km/s.
 fn waves_from(position: Point, listed: Str) -> Text {
   var rows = "station,wave,time\n"
@@ -116,41 +106,6 @@ fn waves_from(position: Point, listed: Str) -> Text {
   }
 
   rows
-}
-
-test "a dead station's position doesn't move a shallow quake" with scenarios {
-  rows = waves_from(Point { x: 0.5, y: 0.5, z: -1.2 }, example_stations)
-  options = "stations arrivals -p 5 -s 2.8 --outages outages"
-  with_tool(() => {
-    write_file("stations", example_stations)
-    write_file("arrivals", rows)
-    write_file("outages", "station,from,to\n")
-    expected = run_command(options)
-    expect expected.stdout.ends_with("  0.50      0.50     -1.20        10        20  0.000\n")
-
-    write_file("stations", "{example_stations}DEAD,{each("0.5,0.5,0", "33,0,0", "0,0,3")}\n")
-    write_file("outages", "station,from,to\nDEAD,,\n")
-    expect run_command(options) == expected
-  })
-}
-
-test "a working borehole station doesn't push down a quake that's above it" with scenarios {
-  // It's 2.6 km under PEAK, and its name comes before or after that one.
-  listed = "{example_stations}{each("BORE", "WELL")},{each("0,0", "0.05,0.05")},-0.5\n"
-  with_tool(() => {
-    write_file("stations", listed)
-    write_file("arrivals", waves_from(Point { x: 0.1, y: 0.1, z: -1.2 }, listed))
-    expect run_command("stations arrivals -p 5 -s 2.8").stdout
-      .ends_with("  0.10      0.10     -1.20        11        22  0.000\n")
-  })
-}
-
-test "arrivals from an offline station are counted in the first line" with scenarios {
-  with_tool(() => {
-    write_file("outages", "station,from,to\nMID,2027-01-08T12:00:07Z,\n")
-    expect run_command("{usual} --outages outages").stdout.lines()[0]
-      == "1 quake from 9 arrivals, with 1 left over (1 from offline stations)"
-  })
 }
 
 test "the options that shape a swarm" with scenarios {
@@ -204,7 +159,6 @@ test "--swarm-distance decides how far apart a swarm's quakes can be" with scena
 }
 
 const arrival_header = "station,wave,time\n"
-const terrain_header = "east_km,north_km,elevation_km\n"
 
 // Returns the rows for quakes that come this long after 00:00:10, with a fast wave of 5 km/s.
 // Each begins a little late, so that no small error can change how its time is printed.
@@ -226,117 +180,6 @@ fn timed_rows(listed: Str, quakes: [(Duration, Point)], slow_speed: F64 = 2.5) -
 // Returns the rows for quakes that come every 15 minutes.
 fn swarm_rows(listed: Str, positions: [Point]) -> Text {
   timed_rows(listed, List.filled_by(positions.size, i => (15m * i, positions[i])))
-}
-
-// These stand around a summit that's 3 km high, and has no station.
-const flank_stations = """
-  station,east_km,north_km,elevation_km
-  A,3,0,0.8
-  B,0,4,0.7
-  C,-3,-1,0.9
-  D,1,-5,0.6
-  E,6,5,0.3
-  F,-7,3,0.3
-  """
-
-test "a swarm that rises under a summit with no station is printed as rising" with scenarios {
-  expected = """
-    5 quakes from 60 arrivals, with 0 left over
-
-    Swarm 1: 5 quakes in 1:00:00
-      from      east 0.00, north 0.00, depth -2.00 km
-      to        east 0.00, north 0.00, depth -2.80 km
-      position  no clear drift (0.00 ± 0.00 km)
-      depth     0.80 ± 0.00 km upward, at 0.800 km/h
-
-    quake  origin time               east km  north km  depth km  stations  arrivals  rms s
-        1  2027-03-01T00:00:10.000Z     0.00      0.00     -2.00         6        12  0.000
-        2  2027-03-01T00:15:10.000Z     0.00      0.00     -2.20         6        12  0.000
-        3  2027-03-01T00:30:10.000Z     0.00      0.00     -2.40         6        12  0.000
-        4  2027-03-01T00:45:10.000Z     0.00      0.00     -2.60         6        12  0.000
-        5  2027-03-01T01:00:10.000Z     0.00      0.00     -2.80         6        12  0.000
-
-    """
-  positions = List.filled_by(5, i => point(0.0, 0.0, -2.0 - 0.2 * F64(i)))
-  with_tool(() => {
-    write_file("stations", flank_stations)
-    write_file("arrivals", "{arrival_header}{swarm_rows(flank_stations, positions)}")
-    write_file("terrain", "{terrain_header}0,0,3\n")
-    expect run_command("{usual} --terrain terrain") == CommandResult { stdout: expected }
-  })
-}
-
-test "a lone borehole station under a spot height doesn't push a quake down" with scenarios {
-  listed = """
-    station,east_km,north_km,elevation_km
-    A,4,0,1.5
-    B,0,4,1.4
-    C,-4,-1,1.6
-    D,1,-5,1.2
-    E,6,5,0.2
-    HOLE,0,0,-0.5
-    """
-  expected = """
-    1 quake from 12 arrivals, with 0 left over
-
-    In no swarm: 1 quake
-    quake  origin time               east km  north km  depth km  stations  arrivals  rms s
-        1  2027-03-01T00:00:10.000Z     0.50      0.00     -1.00         6        12  0.000
-
-    """
-  with_tool(() => {
-    write_file("stations", listed)
-    write_file("arrivals", "{arrival_header}{swarm_rows(listed, [point(0.5, 0.0, -1.0)])}")
-    write_file("terrain", "{terrain_header}-0.3,0,2\n")
-    expect run_command("{usual} --terrain terrain") == CommandResult { stdout: expected }
-
-    write_file("more", "{terrain_header}9,9,0\n")
-    expect run_command("{usual} --terrain terrain --terrain more").stdout == expected
-
-    write_file("terrain", "{terrain_header}-0.3,0,2\n1,1,1850\n")
-    expect run_command("{usual} --terrain terrain")
-      == refusal("terrain: elevation_km: has to be from -12 to 9 km, on line 3")
-  })
-}
-
-test "spot heights aren't silent, and --max-depth needn't be below them" with scenarios {
-  with_tool(() => {
-    rows = each("", "1,0,0\n0,1,0\n1,1,2\n", "0,0,-12\n")
-    write_file("terrain", "{terrain_header}{rows}")
-    expect run_command("{usual} --max-depth 11.8 --terrain terrain")
-      == run_command("{usual} --max-depth 11.8")
-  })
-}
-
-// A volcano whose summit is 4 km high, at the middle of the map.
-fn cone_height(x: F64, y: F64) -> F64 { max(4.0 - 0.6 * x.hypot(y), 0.0) }
-
-test "a quake is put where it is, above or below the stations on a cone" (seed: u32)
-    with scenarios {
-  // The stations stand around the foot, no more than 1 km up.
-  var rng = random.new(seed), listed = "station,east_km,north_km,elevation_km\n"
-  for i in 0..7 {
-    (angle, km) = (0.9 * (F64(i) + 0.5 * rng.float()), 5.0 + F64(i % 2) * 2.0 + 0.5 * rng.float())
-    (x, y) = (km * angle.cos(), km * angle.sin())
-    listed += "S{i},{x},{y},{cone_height(x, y) * rng.float()}\n"
-  }
-
-  // The terrain is only the summit, or a spot height every kilometer.
-  var terrain: Text = terrain_header
-  last = rng.choice([0, 8]) else panic("there are two")
-  for x in -last..=last {
-    for y in -last..=last { terrain += "{x},{y},{cone_height(F64(x), F64(y))}\n" }
-  }
-
-  height =
-    rng.choice([2.0 + 1.2 * rng.float(), -1.0 - 3.0 * rng.float()]) else panic("there are two")
-  real = point(1.6 * rng.float() - 0.8, 1.6 * rng.float() - 0.8, -height)
-  with_tool(() => {
-    write_file("stations", listed)
-    write_file("arrivals", "{arrival_header}{swarm_rows(listed, [real])}")
-    write_file("terrain", terrain)
-    expect distance(position_in(quake_row("--terrain terrain")), real) < 0.1
-  })
 }
 
 const one_quake_table = """
@@ -427,58 +270,11 @@ test "the dead time runs from the latest usable arrival" with scenarios {
   })
 }
 
-// Three of these are near the deep quake, and don't hear it.
-const with_three_silent = "{stations}\nX,1,1,0\nY,-2,1,0\nZ,1,-2,0\n"
-
 // Returns an outages file in which these stations are offline for the deep quake.
 fn outages_of(names: [Str]) -> Text {
   var text = "station,from,to\n"
   for name in names { text += "{name},2027-03-01T00:00:00Z,2027-03-01T00:01:00Z\n" }
   text
-}
-
-test "a second --outages adds to the first" with scenarios {
-  expected = """
-    1 quake from 10 arrivals, with 2 left over (2 from offline stations)
-
-    In no swarm: 1 quake
-    quake  origin time               east km  north km  depth km  stations  arrivals  rms s
-        1  2027-03-01T00:00:10.000Z     0.00      0.00     12.00         4         8  0.000
-
-    """
-  with_tool(() => {
-    write_file("stations", with_three_silent)
-    write_file("arrivals", "{arrival_header}{deep_quake_rows()}")
-    write_file("north", outages_of(["X", "Y", "Z"]))
-    write_file("south", outages_of(["SOUTH"]))
-    expect run_command("{usual} --outages north --outages south")
-      == CommandResult { stdout: expected }
-  })
-}
-
-test "it makes no difference which file an outage is in" (seed: u32) with scenarios {
-  var rng = random.new(seed), options = ""
-  offline = ["X", "Y", "Z", "SOUTH", "EAST"].filter(_ => rng.chance(0.7))
-  with_tool(() => {
-    write_file("stations", with_three_silent)
-    write_file("arrivals", "{arrival_header}{deep_quake_rows()}")
-    write_file("all", outages_of(offline))
-
-    // A file may have no rows, or repeat another's.
-    homes = offline.map(_ => rng.below(3))
-    for file in 0..3 {
-      var names = List<Str>()
-      for i, name in offline {
-        if homes[i] == file or rng.chance(0.1) { names.push(name) }
-      }
-
-      write_file("part{file}", outages_of(names))
-      options += " --outages part{file}"
-    }
-
-    expected = run_command("{usual} --outages all")
-    expect expected.exit_code == 0 and run_command("{usual}{options}") == expected
-  })
 }
 
 const ridge_stations = """

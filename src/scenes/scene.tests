@@ -106,6 +106,11 @@ pub fn Scene.last_row(self, options: Str = "") -> List<Text> {
   copy row.words().map(word => "{word}")[2..]
 }
 
+pub fn position_in(row: [Text]) -> Point {
+  [x, y, z] = row[..3].filter_map(word => word.to_float()) else panic("those are numbers")
+  Point { x, y, z }
+}
+
 pub fn refusal(message: Str) -> CommandResult {
   CommandResult { exit_code: 2, stderr: "quakeswarm: {message}\n" }
 }
