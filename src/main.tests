@@ -108,17 +108,6 @@ fn waves_from(position: Point, listed: Str) -> Text {
   rows
 }
 
-test "the options that shape a swarm" with scenarios {
-  rows = arrivals.lines()[1..].join("\n")
-  three = "{arrivals}\n{rows.replace("T12:00", "T12:10")}\n{rows.replace("T12:00", "T13:05")}"
-  with_tool(() => {
-    write_file("arrivals", three)
-    expect run_command(usual).stdout.contains("\nSwarm 1: 3 quakes in 1:05:00\n")
-    expect run_command("{usual} --swarm-gap 50m").stdout.contains("\nIn no swarm: 3 quakes\n")
-    expect run_command("{usual} --min-swarm 4").stdout.contains("\nIn no swarm: 3 quakes\n")
-  })
-}
-
 test "a swarm's drift is doubted if its quakes were held at an edge" with scenarios {
   // The swarm rises by 0.8 km, but all of it is below --max-depth.
   var rows = "station,wave,time\n"
@@ -136,25 +125,6 @@ test "a swarm's drift is doubted if its quakes were held at an edge" with scenar
       "  depth     no clear drift (0.00 ± 0.00 km)\n"
         + "  caution   the drift may be wrong, with 3 quakes at an edge\n\n"
     )
-  })
-}
-
-test "--swarm-distance decides how far apart a swarm's quakes can be" with scenarios {
-  // This one is right under the first, and 1 km deeper.
-  deeper = """
-    MID,P,2027-01-08T12:20:02.6Z
-    EAST,P,2027-01-08T12:20:02.786Z
-    NORTH,P,2027-01-08T12:20:03.162Z
-    WEST,P,2027-01-08T12:20:03.162Z
-    SOUTH,P,2027-01-08T12:20:04.123Z
-    MID,S,2027-01-08T12:20:05.2Z
-    EAST,S,2027-01-08T12:20:05.571Z
-    """
-  again = arrivals.lines()[1..].join("\n").replace("T12:00", "T12:10")
-  with_tool(() => {
-    write_file("arrivals", "{arrivals}\n{again}\n{deeper}")
-    expect run_command("{usual} --swarm-distance 1.1").stdout.contains("\nSwarm 1: 3 quakes in ")
-    expect run_command("{usual} --swarm-distance 0.9").stdout.contains("\nIn no swarm: 3 quakes\n")
   })
 }
 
@@ -182,16 +152,6 @@ fn swarm_rows(listed: Str, positions: [Point]) -> Text {
   timed_rows(listed, List.filled_by(positions.size, i => (15m * i, positions[i])))
 }
 
-const one_quake_table = """
-  In no swarm: 1 quake
-  quake  origin time               east km  north km  depth km  stations  arrivals  rms s
-      1  2027-03-01T00:00:10.000Z     0.00      0.00     12.00         5        10  0.000
-
-  """
-
-// Returns the arrivals of a quake that's 12 km under the middle.
-fn deep_quake_rows() -> Text { swarm_rows(stations, [point(0.0, 0.0, 12.0)]) }
-
 // Returns the same rows, each a little later.
 fn delayed(rows: Str, delay: Duration) -> Text {
   var later = ""
@@ -202,72 +162,6 @@ fn delayed(rows: Str, delay: Duration) -> Text {
   }
 
   later
-}
-
-test "a detector that triggers twice gives one quake" with scenarios {
-  rows = deep_quake_rows()
-  with_tool(() => {
-    write_file("arrivals", "{arrival_header}{rows}{delayed(rows, 10ms)}")
-    expect run_command(usual) == CommandResult {
-      stdout: "1 quake from 20 arrivals, with 10 left over (10 repeat triggers)\n\n{one_quake_table}",
-    }
-
-    listed = run_command("{usual} --assignments").stdout.lines()
-    expect listed.size == 21
-    expect listed[1..3]
-      == ["MID,P,2027-03-01T00:00:12.400200Z,1,0.000", "MID,P,2027-03-01T00:00:12.410200Z,,"]
-
-    expect run_command("{usual} --dead-time 0s") == CommandResult {
-      stdout: "2 quakes from 20 arrivals, with 0 left over\n\n"
-        + one_quake_table.replace("1 quake", "2 quakes")
-        + "    2  2027-03-01T00:00:10.010Z     0.00      0.00     12.00         5        10  0.000\n",
-    }
-  })
-}
-
-test "triggers that repeat within 20 ms change nothing but the first line" (seed: u32)
-    with scenarios {
-  var rng = random.new(seed)
-  positions = List.filled_by(3, i => point(0.3 * F64(i), 0.2, 5.0))
-  rows = swarm_rows(stations, positions)
-
-  // Any arrival may be followed by many more, which would also crowd its station.
-  var repeats = ""
-  most = 1 + rng.below(20)
-  for row in rows.lines() {
-    for _ in 0..rng.below(most + 1) { repeats += delayed(row, 1ms * (1 + rng.below(20))) }
-  }
-
-  with_tool(() => {
-    write_file("arrivals", "{arrival_header}{rows}")
-    expected = run_command(usual).stdout
-    write_file("arrivals", "{arrival_header}{repeats}{rows}")
-    expect expected.starts_with("3 quakes ")
-    expect run_command(usual).stdout.lines()[1..] == expected.lines()[1..]
-  })
-}
-
-test "the dead time runs from the latest usable arrival" with scenarios {
-  // The first is during an outage, and 10 ms before one of the quake's.
-  others = """
-    SOUTH,P,2027-03-01T00:00:13.990Z
-    MID,P,2027-03-01T00:01:40.000Z
-    MID,S,2027-03-01T00:01:40.010Z
-    MID,P,2027-03-01T00:01:40.020Z
-    MID,P,2027-03-01T00:01:40.040Z
-    MID,P,2027-03-01T00:01:40.061Z
-    """
-  first_line =
-    "1 quake from 16 arrivals, with 6 left over (1 from offline stations, 1 repeat trigger)"
-  with_tool(() => {
-    write_file("arrivals", "{arrival_header}{deep_quake_rows()}{others}")
-    write_file(
-      "outages",
-      "station,from,to\nSOUTH,2027-03-01T00:00:13.9Z,2027-03-01T00:00:13.995Z\n",
-    )
-    expect run_command("{usual} --outages outages")
-      == CommandResult { stdout: "{first_line}\n\n{one_quake_table}" }
-  })
 }
 
 // Returns an outages file in which these stations are offline for the deep quake.

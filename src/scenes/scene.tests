@@ -25,6 +25,13 @@ pub fn on_the_day(clock: Str) -> Moment {
   time.parse("2027-03-01T{clock}Z") else panic("that's a time")
 }
 
+// Returns an arrival's row with a later time.
+pub fn delayed(row: Str, delay: Duration) -> Text {
+  (channel, some(cell)) = row.cut_last(',') else panic("a row has three cells")
+  moment = time.parse(cell) else panic("a row ends with its time")
+  "{channel},{time.format(moment + delay)}"
+}
+
 pub fn Scene.station_names(self) -> List<Text> { @stations.map(row => "{row.cut(',').0}") }
 
 fn Scene.stations_file(self) -> Text {
