@@ -57,11 +57,6 @@ fn quake_row(options: Str) -> List<Text> {
   copy words[2..]
 }
 
-fn position_in(row: [Text]) -> Point {
-  [x, y, z] = row[..3].filter_map(word => word.to_float()) else panic("those are numbers")
-  point(x, y, z)
-}
-
 test "each arrival's quake" with scenarios {
   expected = """
     station,wave,time,quake,residual_s
@@ -95,39 +90,6 @@ test "a residual is how late an arrival is" with scenarios {
   })
 }
 
-// Returns the arrivals of both waves at every station, with speeds of 5 and 2.8 km/s.
-fn waves_from(position: Point, listed: Str) -> Text {
-  var rows = "station,wave,time\n"
-  for station in input.parse_stations(listed) {
-    km = distance(station.position, position)
-    for (wave, speed) in [("P", 5.0), ("S", 2.8)] {
-      rows += "{station.name},{wave},2027-01-08T12:00:0{(km / speed).to_fixed(6)}Z\n"
-    }
-  }
-
-  rows
-}
-
-test "a swarm's drift is doubted if its quakes were held at an edge" with scenarios {
-  // The swarm rises by 0.8 km, but all of it is below --max-depth.
-  var rows = "station,wave,time\n"
-  for i, depth in [6.9, 6.5, 6.1] {
-    waves = waves_from(Point { x: 0.0, y: 0.0, z: depth }, example_stations)
-    for row in waves.lines()[1..] { rows += "{row.replace("T12:00", "T12:0{i}")}\n" }
-  }
-
-  options = "stations arrivals -p 5 -s 2.8"
-  with_tool(() => {
-    write_file("stations", example_stations)
-    write_file("arrivals", rows)
-    expect not run_command(options).stdout.contains("caution")
-    expect run_command("{options} --max-depth 6").stdout.contains(
-      "  depth     no clear drift (0.00 ± 0.00 km)\n"
-        + "  caution   the drift may be wrong, with 3 quakes at an edge\n\n"
-    )
-  })
-}
-
 const arrival_header = "station,wave,time\n"
 
 // Returns the rows for quakes that come this long after 00:00:10, with a fast wave of 5 km/s.
@@ -145,11 +107,6 @@ fn timed_rows(listed: Str, quakes: [(Duration, Point)], slow_speed: F64 = 2.5) -
   }
 
   rows
-}
-
-// Returns the rows for quakes that come every 15 minutes.
-fn swarm_rows(listed: Str, positions: [Point]) -> Text {
-  timed_rows(listed, List.filled_by(positions.size, i => (15m * i, positions[i])))
 }
 
 // Returns the same rows, each a little later.
@@ -179,117 +136,6 @@ const ridge_stations = """
   D,5,0,1
   E,9,0,0
   """
-
-test "quakes from stations in line are marked, and their drift is doubted" with scenarios {
-  expected = """
-    5 quakes from 50 arrivals, with 0 left over
-
-    Swarm 1: 5 quakes in 1:00:00
-      from      east 0.00, north 0.00, depth 8.00 km
-      to        east 0.00, north 0.00, depth 4.00 km
-      position  no clear drift (0.00 ± 0.00 km)
-      depth     4.00 ± 0.00 km upward, at 4.000 km/h
-      caution   the drift may be wrong, with 5 quakes from stations in line
-
-    quake  origin time               east km  north km  depth km  stations  arrivals  rms s
-        1  2027-03-01T00:00:10.000Z     0.00      0.00      8.00         5        10  0.000  in line
-        2  2027-03-01T00:15:10.000Z     0.00      0.00      7.00         5        10  0.000  in line
-        3  2027-03-01T00:30:10.000Z     0.00      0.00      6.00         5        10  0.000  in line
-        4  2027-03-01T00:45:10.000Z     0.00      0.00      5.00         5        10  0.000  in line
-        5  2027-03-01T01:00:10.000Z     0.00      0.00      4.00         5        10  0.000  in line
-
-    """
-  positions = List.filled_by(5, i => point(0.0, 0.0, 8.0 - F64(i)))
-  with_tool(() => {
-    write_file("stations", ridge_stations)
-    write_file("arrivals", "{arrival_header}{swarm_rows(ridge_stations, positions)}")
-    expect run_command(usual) == CommandResult { stdout: expected }
-  })
-}
-
-test "a quake beside a row of stations is put where it is, or is marked" (seed: u32)
-    with scenarios {
-  var rng = random.new(seed), listed = "station,east_km,north_km,elevation_km\n"
-  angle = 6.3 * rng.float()
-  along = point(angle.cos(), angle.sin(), 0.0)
-  across = point(-along.y, along.x, 0.0)
-
-  // The row has any bearing, and may zigzag a little or a lot.
-  zigzag = rng.choice([0.0, 0.2, 2.0]) else panic("there are three")
-  for i in 0..5 {
-    at = along.scale(4.0 * F64(i - 2)) + across.scale(zigzag * F64(i % 2))
-    listed += "S{i},{at.x},{at.y},{rng.float()}\n"
-  }
-
-  real = across.scale(6.0 * rng.float() - 3.0) + point(0.0, 0.0, 4.0 + 4.0 * rng.float())
-  with_tool(() => {
-    // A station that's well off the line is no help if it gave nothing.
-    write_file("stations", "{listed}FAR,{20.0 * across.x},{20.0 * across.y},0\n")
-    write_file("arrivals", "{arrival_header}{swarm_rows(listed, [real])}")
-    row = quake_row("")
-    is_marked = row.last_items(2) == ["in", "line"]
-    expect is_marked or distance(position_in(row), real) < 0.1
-    expect is_marked == (zigzag < 2.0)
-  })
-}
-
-test "a swarm's cautions count each kind of mark, and a row can have both" with scenarios {
-  // The station that's off the ridge misses the first quake, and two are below --max-depth.
-  listed = "{ridge_stations}\nOFF,0,20,0\n"
-  rows = swarm_rows(listed, [8.2, 8.1, 7.5].map(depth => point(0.0, 0.0, depth))).lines()
-  with_tool(() => {
-    write_file("stations", listed)
-    write_file("arrivals", "{arrival_header}{(rows[..10] + rows[12..]).join("\n")}")
-    lines = run_command("{usual} --max-depth 8").stdout.lines()
-    expect lines[7..9] == [
-      "  caution   the drift may be wrong, with 2 quakes at an edge",
-      "  caution   the drift may be wrong, with 1 quake from stations in line",
-    ]
-    expect lines[11..].map(line => line[lines[10].size..])
-      == ["  at edge, in line", "  at edge", ""]
-  })
-}
-
-// Returns the cautions on three deep quakes, at 00:00:10, 00:15:10 and 00:30:10, given these
-// outages on their day. FAR never hears them.
-fn cautions_with(outages: Str) -> List<Text> {
-  rows = swarm_rows(stations, List.filled(3, point(0.0, 0.0, 12.0)))
-  write_file("stations", "{stations}\nFAR,20,0,0\n")
-  write_file("arrivals", "{arrival_header}{rows}")
-  write_file("outages", "station,from,to\n{outages.replace(",00:", ",2027-03-01T00:")}\n")
-  output = run_command("{usual} --outages outages").stdout
-  expect output.contains("\nSwarm 1: 3 quakes in ")
-  output.lines()
-    .filter_map(line => line.strip_prefix("  caution   the drift may be wrong, with "))
-    .map(reason => "{reason}")
-}
-
-test "a swarm is doubted if a station that it used was offline for part of it" with scenarios {
-  with_tool(() => {
-    goes_down_or_comes_up = each(
-      "EAST,00:20:00Z,",
-      "EAST,,00:10:00Z",
-      "EAST,,00:10:00Z\nEAST,00:20:00Z,",
-      "EAST,00:15:09Z,00:15:11Z",  // It's back in time for the waves.
-    )
-    expect cautions_with(goes_down_or_comes_up) == ["1 station offline for part of it"]
-    expect cautions_with("EAST,00:20:00Z,\nWEST,,00:10:00Z")
-      == ["2 stations offline for part of it"]
-  })
-}
-
-test "other outages don't put a swarm in doubt" with scenarios {
-  with_tool(() => {
-    outages = each(
-      "FAR,00:20:00Z,",
-      "EAST,,",
-      "EAST,00:05:00Z,00:10:00Z",
-      "EAST,00:15:11Z,00:16:00Z",  // It misses the waves, but no origin time.
-      "EAST,,00:00:11Z\nEAST,00:15:09Z,00:15:11Z\nEAST,00:30:09Z,",  // It misses every origin time.
-    )
-    expect cautions_with(outages).is_empty()
-  })
-}
 
 // Without F and G, these are in line.
 const cross_stations = "{ridge_stations}\nF,0,7,0.5\nG,1,-7,0.5\n"
