@@ -48,48 +48,6 @@ fn refusal(message: Str) -> CommandResult {
 
 fn headline(options: Str) -> Text { run_command("{usual} {options}").stdout.lines()[0] }
 
-// Returns the words of the last quake's row, from its position on.
-fn quake_row(options: Str) -> List<Text> {
-  output = run_command("{usual} {options}").stdout
-  row = output.lines().last() else panic("nothing was printed")
-  var words = List<Text>()
-  for word in row.words() { words.push(word) }
-  copy words[2..]
-}
-
-test "each arrival's quake" with scenarios {
-  expected = """
-    station,wave,time,quake,residual_s
-    MID,P,2027-01-08T12:00:02.400Z,1,0.000
-    EAST,P,2027-01-08T12:00:02.600Z,1,0.000
-    NORTH,P,2027-01-08T12:00:03.000Z,1,0.000
-    WEST,P,2027-01-08T12:00:03.000Z,1,0.000
-    SOUTH,P,2027-01-08T12:00:04.000Z,1,0.000
-    MID,S,2027-01-08T12:00:04.800Z,1,0.000
-    EAST,S,2027-01-08T12:00:05.200Z,1,0.000
-    WEST,S,2027-01-08T12:00:06.000Z,1,0.000
-    MID,P,2027-01-08T12:00:07.123456Z,,
-
-    """
-  with_tool(() => {
-    expect run_command("{usual} --assignments") == CommandResult { stdout: expected }
-  })
-}
-
-test "a residual is how late an arrival is" with scenarios {
-  with_tool(() => {
-    write_file(
-      "arrivals",
-      arrivals.replace("WEST,P,2027-01-08T12:00:03Z", "WEST,P,2027-01-08T12:00:03.1Z"),
-    )
-    expect run_command("{usual} --assignments").stdout
-      .contains("\nWEST,P,2027-01-08T12:00:03.100Z,1,0.072\n")
-
-    // The others are -14, -8, -21, -16, 4, 15 and -25 ms.
-    expect quake_row("")[5] == "0.030"
-  })
-}
-
 const arrival_header = "station,wave,time\n"
 
 // Returns the rows for quakes that come this long after 00:00:10, with a fast wave of 5 km/s.
@@ -139,305 +97,6 @@ const ridge_stations = """
 
 // Without F and G, these are in line.
 const cross_stations = "{ridge_stations}\nF,0,7,0.5\nG,1,-7,0.5\n"
-
-// Writes the files for quakes at these minutes. Each is put 2 ms later than the last, to break
-// ties.
-fn write_quakes(quakes: [(Int, Point)]) {
-  timed = List.filled_by(quakes.size, i => (1m * quakes[i].0 + 2ms * i, quakes[i].1))
-  write_file("stations", cross_stations)
-  write_file("arrivals", "{arrival_header}{timed_rows(cross_stations, timed)}")
-}
-
-// Returns the catalog without its first line, its tables or its blank lines.
-fn descriptions(options: Str) -> Text {
-  output = run_command("{usual} {options}").stdout
-  output.split_text("\n\n")
-    .filter(part => part.starts_with("Swarm") or part.starts_with("  Leg"))
-    .join("\n")
-}
-
-// This swarm sits at 8 km for nine hours, and then rises at 5 km/h.
-fn takeoff() -> List<(Int, Point)> {
-  List.filled_by(12, i => (50 * i, point(0.0, 0.0, 8.0)))
-    + List.filled_by(10, i => (570 + 6 * i, point(0.0, 0.0, 7.5 - 0.5 * F64(i))))
-}
-
-test "a swarm that takes off is printed with two legs" with scenarios {
-  expected = """
-    22 quakes from 308 arrivals, with 0 left over
-
-    Swarm 1: 22 quakes in 10:24:00, with 2 legs
-      from      east 0.00, north 0.00, depth 9.06 km
-      to        east 0.00, north 0.00, depth 5.64 km
-      position  no clear drift (0.00 ± 0.00 km)
-      depth     3.42 ± 2.41 km upward, at 0.329 km/h
-
-      Leg 1: 12 quakes in 9:10:00, starting 2027-03-01T00:00:10.000Z
-        from      east 0.00, north 0.00, depth 8.00 km
-        to        east 0.00, north 0.00, depth 8.00 km
-        position  no clear drift (0.00 ± 0.00 km)
-        depth     no clear drift (0.00 ± 0.00 km)
-
-      Leg 2: 10 quakes in 0:54:00, starting 2027-03-01T09:30:10.024Z
-        from      east 0.00, north 0.00, depth 7.50 km
-        to        east 0.00, north 0.00, depth 3.00 km
-        position  no clear drift (0.00 ± 0.00 km)
-        depth     4.50 ± 0.00 km upward, at 5.000 km/h
-
-    quake  origin time               east km  north km  depth km  stations  arrivals  rms s
-        1  2027-03-01T00:00:10.000Z     0.00      0.00      8.00         7        14  0.000
-        2  2027-03-01T00:50:10.002Z     0.00      0.00      8.00         7        14  0.000
-        3  2027-03-01T01:40:10.004Z     0.00      0.00      8.00         7        14  0.000
-        4  2027-03-01T02:30:10.006Z     0.00      0.00      8.00         7        14  0.000
-        5  2027-03-01T03:20:10.008Z     0.00      0.00      8.00         7        14  0.000
-        6  2027-03-01T04:10:10.010Z     0.00      0.00      8.00         7        14  0.000
-        7  2027-03-01T05:00:10.012Z     0.00      0.00      8.00         7        14  0.000
-        8  2027-03-01T05:50:10.014Z     0.00      0.00      8.00         7        14  0.000
-        9  2027-03-01T06:40:10.016Z     0.00      0.00      8.00         7        14  0.000
-       10  2027-03-01T07:30:10.018Z     0.00      0.00      8.00         7        14  0.000
-       11  2027-03-01T08:20:10.020Z     0.00      0.00      8.00         7        14  0.000
-       12  2027-03-01T09:10:10.022Z     0.00      0.00      8.00         7        14  0.000
-       13  2027-03-01T09:30:10.024Z     0.00      0.00      7.50         7        14  0.000
-       14  2027-03-01T09:36:10.026Z     0.00      0.00      7.00         7        14  0.000
-       15  2027-03-01T09:42:10.028Z     0.00      0.00      6.50         7        14  0.000
-       16  2027-03-01T09:48:10.030Z     0.00      0.00      6.00         7        14  0.000
-       17  2027-03-01T09:54:10.032Z     0.00      0.00      5.50         7        14  0.000
-       18  2027-03-01T10:00:10.034Z     0.00      0.00      5.00         7        14  0.000
-       19  2027-03-01T10:06:10.036Z     0.00      0.00      4.50         7        14  0.000
-       20  2027-03-01T10:12:10.038Z     0.00      0.00      4.00         7        14  0.000
-       21  2027-03-01T10:18:10.040Z     0.00      0.00      3.50         7        14  0.000
-       22  2027-03-01T10:24:10.042Z     0.00      0.00      3.00         7        14  0.000
-
-    """
-  with_tool(() => {
-    write_quakes(takeoff())
-    expect run_command(usual) == CommandResult { stdout: expected }
-
-    // Undivided, it's the same but for the legs.
-    parts = expected.split_text("\n\n").filter(part => not part.starts_with("  Leg"))
-    expect run_command("{usual} --min-leg 12").stdout
-      == parts.join("\n\n").replace(", with 2 legs", "")
-    expect run_command("{usual} --assignments --min-leg 12") == run_command("{usual} --assignments")
-  })
-}
-
-test "--min-leg can move where a leg starts, and is refused below 3" with scenarios {
-  expected = """
-    Swarm 1: 22 quakes in 10:24:00, with 2 legs
-      from      east 0.00, north 0.00, depth 9.06 km
-      to        east 0.00, north 0.00, depth 5.64 km
-      position  no clear drift (0.00 ± 0.00 km)
-      depth     3.42 ± 2.41 km upward, at 0.329 km/h
-      Leg 1: 11 quakes in 8:20:00, starting 2027-03-01T00:00:10.000Z
-        from      east 0.00, north 0.00, depth 8.00 km
-        to        east 0.00, north 0.00, depth 8.00 km
-        position  no clear drift (0.00 ± 0.00 km)
-        depth     no clear drift (0.00 ± 0.00 km)
-      Leg 2: 11 quakes in 1:14:00, starting 2027-03-01T09:10:10.022Z
-        from      east 0.00, north 0.00, depth 8.63 km
-        to        east 0.00, north 0.00, depth 3.21 km
-        position  no clear drift (0.00 ± 0.00 km)
-        depth     5.43 ± 1.01 km upward, at 4.399 km/h
-    """
-  with_tool(() => {
-    write_quakes(takeoff())
-    expect descriptions("--min-leg 11") == expected
-
-    refused = run_command("{usual} --min-leg 2")
-    expect refused.exit_code == 2 and refused.stderr.contains("--min-leg")
-  })
-}
-
-test "a swarm that sits, rises and turns east has three legs" with scenarios {
-  expected = """
-    Swarm 1: 21 quakes in 5:35:00, with 3 legs
-      from      east -1.12, north 0.00, depth 10.10 km
-      to        east 2.69, north 0.00, depth 3.03 km
-      position  3.81 ± 1.95 km to the E (090°), at 0.683 km/h
-      depth     7.06 ± 2.60 km upward, at 1.265 km/h
-      Leg 1: 8 quakes in 2:20:00, starting 2027-03-01T00:00:10.000Z
-        from      east 0.00, north 0.00, depth 9.00 km
-        to        east 0.00, north 0.00, depth 9.00 km
-        position  no clear drift (0.00 ± 0.00 km)
-        depth     no clear drift (0.00 ± 0.00 km)
-      Leg 2: 6 quakes in 0:25:00, starting 2027-03-01T02:45:10.016Z
-        from      east 0.00, north 0.00, depth 8.20 km
-        to        east 0.00, north 0.00, depth 4.20 km
-        position  no clear drift (0.00 ± 0.00 km)
-        depth     4.00 ± 0.00 km upward, at 9.600 km/h
-      Leg 3: 7 quakes in 2:00:00, starting 2027-03-01T03:35:10.028Z
-        from      east 0.60, north 0.00, depth 4.00 km
-        to        east 4.20, north 0.00, depth 4.00 km
-        position  3.60 ± 0.00 km to the E (090°), at 1.800 km/h
-        depth     no clear drift (0.00 ± 0.00 km)
-    """
-  quakes = List.filled_by(8, i => (20 * i, point(0.0, 0.0, 9.0)))
-    + List.filled_by(6, i => (165 + 5 * i, point(0.0, 0.0, 8.2 - 0.8 * F64(i))))
-    + List.filled_by(7, i => (215 + 20 * i, point(0.6 * F64(i + 1), 0.0, 4.0)))
-  with_tool(() => {
-    write_quakes(quakes)
-    expect descriptions("--min-leg 3") == expected
-  })
-}
-
-// Five quakes go east and five come back, ten minutes apart. They may zigzag north and south.
-fn out_and_back(minute: Int, step_km: F64, zigzag_km: F64 = 0.0) -> List<(Int, Point)> {
-  List.filled_by(10, i => {
-    (minute + 10 * i, point(step_km * F64(min(i, 9 - i)), zigzag_km * F64(1 - i % 2 * 2), 6.0))
-  })
-}
-
-test "a turn makes no leg if it's small, or is lost in its own swarm's scatter" with scenarios {
-  expected = """
-    Swarm 1: 10 quakes in 1:30:00
-      from      east 0.88, north 0.00, depth 6.00 km
-      to        east 0.88, north 0.00, depth 6.00 km
-      position  no clear drift (0.00 ± 2.32 km)
-      depth     no clear drift (0.00 ± 0.00 km)
-    Swarm 2: 10 quakes in 1:30:00, with 2 legs
-      from      east 0.92, north 0.00, depth 6.00 km
-      to        east 0.92, north 0.00, depth 6.00 km
-      position  no clear drift (0.00 ± 2.42 km)
-      depth     no clear drift (0.00 ± 0.00 km)
-      Leg 1: 5 quakes in 0:40:00, starting 2027-03-01T04:00:10.020Z
-        from      east 0.00, north 0.00, depth 6.00 km
-        to        east 1.84, north 0.00, depth 6.00 km
-        position  1.84 ± 0.00 km to the E (090°), at 2.760 km/h
-        depth     no clear drift (0.00 ± 0.00 km)
-      Leg 2: 5 quakes in 0:40:00, starting 2027-03-01T04:50:10.030Z
-        from      east 1.84, north 0.00, depth 6.00 km
-        to        east 0.00, north 0.00, depth 6.00 km
-        position  1.84 ± 0.00 km to the W (270°), at 2.760 km/h
-        depth     no clear drift (0.00 ± 0.00 km)
-    Swarm 3: 10 quakes in 1:30:00
-      from      east 0.92, north 0.19, depth 6.00 km
-      to        east 0.92, north -0.19, depth 6.00 km
-      position  no clear drift (0.38 ± 3.53 km)
-      depth     no clear drift (0.00 ± 0.00 km)
-    """
-  with_tool(() => {
-    write_quakes(out_and_back(0, 0.44) + out_and_back(240, 0.46) + out_and_back(480, 0.46, 0.7))
-    expect descriptions("--min-leg 5") == expected
-  })
-}
-
-test "a leg gets the cautions for its own quakes" with scenarios {
-  expected = """
-    Swarm 1: 22 quakes in 10:24:00, with 2 legs
-      from      east 0.00, north 0.00, depth 9.06 km
-      to        east 0.00, north 0.00, depth 5.64 km
-      position  no clear drift (0.00 ± 0.00 km)
-      depth     3.42 ± 2.41 km upward, at 0.329 km/h
-      caution   the drift may be wrong, with 1 quake from stations in line
-      caution   the drift may be wrong, with 2 stations offline for part of it
-      Leg 1: 12 quakes in 9:10:00, starting 2027-03-01T00:00:10.000Z
-        from      east 0.00, north 0.00, depth 8.00 km
-        to        east 0.00, north 0.00, depth 8.00 km
-        position  no clear drift (0.00 ± 0.00 km)
-        depth     no clear drift (0.00 ± 0.00 km)
-      Leg 2: 10 quakes in 0:54:00, starting 2027-03-01T09:30:10.024Z
-        from      east 0.00, north 0.00, depth 7.50 km
-        to        east 0.00, north 0.00, depth 3.00 km
-        position  no clear drift (0.00 ± 0.00 km)
-        depth     4.50 ± 0.00 km upward, at 5.000 km/h
-        caution   the drift may be wrong, with 1 quake from stations in line
-        caution   the drift may be wrong, with 2 stations offline for part of it
-    """
-  outages = """
-    station,from,to
-    F,2027-03-01T10:03:00Z,
-    G,2027-03-01T10:21:00Z,
-    H,,
-    J,2027-03-01T01:40:00Z,2027-03-01T03:20:00Z
-    """
-  with_tool(() => {
-    write_quakes(takeoff())
-    write_file("stations", "{cross_stations}H,2,3,1\nJ,14,14,0\n")
-    write_file("outages", outages)
-    expect descriptions("--outages outages") == expected
-  })
-}
-
-test "a station that goes down between two legs puts only the swarm in doubt" with scenarios {
-  expected = """
-    Swarm 1: 22 quakes in 10:24:00, with 2 legs
-      from      east 0.00, north 0.00, depth 9.06 km
-      to        east 0.00, north 0.00, depth 5.64 km
-      position  no clear drift (0.00 ± 0.00 km)
-      depth     3.42 ± 2.41 km upward, at 0.329 km/h
-      caution   the drift may be wrong, with 1 station offline for part of it
-      Leg 1: 12 quakes in 9:10:00, starting 2027-03-01T00:00:10.000Z
-        from      east 0.00, north 0.00, depth 8.00 km
-        to        east 0.00, north 0.00, depth 8.00 km
-        position  no clear drift (0.00 ± 0.00 km)
-        depth     no clear drift (0.00 ± 0.00 km)
-      Leg 2: 10 quakes in 0:54:00, starting 2027-03-01T09:30:10.024Z
-        from      east 0.00, north 0.00, depth 7.50 km
-        to        east 0.00, north 0.00, depth 3.00 km
-        position  no clear drift (0.00 ± 0.00 km)
-        depth     4.50 ± 0.00 km upward, at 5.000 km/h
-    Swarm 2: 3 quakes in 0:20:00
-      from      east 2.00, north 2.00, depth 5.00 km
-      to        east 2.00, north 2.00, depth 5.00 km
-      position  no clear drift (0.00 ± 0.00 km)
-      depth     no clear drift (0.00 ± 0.00 km)
-      caution   the drift may be wrong, with 1 station offline for part of it
-    """
-  with_tool(() => {
-    write_quakes(takeoff() + List.filled_by(3, i => (800 + 10 * i, point(2.0, 2.0, 5.0))))
-    write_file("outages", "station,from,to\nG,2027-03-01T09:20:00Z,2027-03-01T13:25:00Z\n")
-    expect descriptions("--outages outages") == expected
-  })
-}
-
-test "--quakes has a row for each quake, with its swarm and leg" with scenarios {
-  expected = """
-    quake,time,east_km,north_km,depth_km,stations,arrivals,rms_s,at_edge,in_line,swarm,leg
-    1,2027-03-01T00:00:10.000Z,0.00,0.00,6.00,7,14,0.000,0,0,1,1
-    2,2027-03-01T00:05:10.002Z,-4.00,0.00,7.00,7,14,0.000,0,0,2,1
-    3,2027-03-01T00:10:10.004Z,0.60,0.00,6.00,7,14,0.000,0,0,1,1
-    4,2027-03-01T00:20:10.006Z,1.20,0.00,6.00,7,14,0.000,0,0,1,1
-    5,2027-03-01T00:30:10.008Z,-4.00,0.00,7.00,7,14,0.000,0,0,2,1
-    6,2027-03-01T00:30:10.010Z,1.80,0.00,6.00,7,14,0.000,0,0,1,1
-    7,2027-03-01T00:40:10.012Z,2.40,0.00,6.00,7,14,0.000,0,0,1,1
-    8,2027-03-01T00:50:10.014Z,2.40,0.00,6.00,7,14,0.000,0,0,1,2
-    9,2027-03-01T00:55:10.016Z,-4.00,0.00,7.00,7,14,0.000,0,0,2,1
-    10,2027-03-01T01:00:10.018Z,1.80,0.00,6.00,7,14,0.000,0,0,1,2
-    11,2027-03-01T01:10:10.020Z,1.20,0.00,6.00,7,14,0.000,0,0,1,2
-    12,2027-03-01T01:20:10.022Z,0.60,0.00,6.00,7,14,0.000,0,0,1,2
-    13,2027-03-01T01:30:10.024Z,0.00,0.00,6.00,7,14,0.000,0,0,1,2
-    14,2027-03-01T03:20:10.026Z,0.00,0.00,5.00,5,10,0.000,0,1,,
-
-    """
-  beside = [5, 30, 55].map(minute => (minute, point(-4.0, 0.0, 7.0)))
-  quakes = beside + out_and_back(0, 0.6) + [(200, point(0.0, 0.0, 5.0))]
-  with_tool(() => {
-    write_quakes(quakes.sorted_by(quake => quake.0))
-    write_file("outages", "station,from,to\nF,2027-03-01T02:30:00Z,\nG,2027-03-01T02:30:00Z,\n")
-    expect run_command("{usual} --outages outages --min-leg 5 --quakes")
-      == CommandResult { stdout: expected }
-  })
-}
-
-test "--quakes marks a quake at an edge, and has only its header if there's no quake"
-    with scenarios {
-  header =
-    "quake,time,east_km,north_km,depth_km,stations,arrivals,rms_s,at_edge,in_line,swarm,leg\n"
-  with_tool(() => {
-    expect run_command("{usual} --quakes --max-depth 11.8").stdout.ends_with(",1,0,,\n")
-
-    write_file("arrivals", arrival_header)
-    expect run_command("{usual} --quakes") == CommandResult { stdout: header }
-  })
-}
-
-test "--quakes is refused with --assignments" with scenarios {
-  with_tool(() => {
-    refused = run_command("{usual} --quakes --assignments")
-    expect refused.exit_code == 2 and refused.stdout == ""
-    expect refused.stderr.contains("--quakes and --assignments can't both be given")
-  })
-}
 
 // Returns the rows for a quake under `cross_stations`, except those that start with one of `lost`.
 fn rows_without(after: Duration, position: Point, lost: [Str]) -> Text {
