@@ -1,8 +1,9 @@
 // The command line, and reading the files.
 import random
 import server/scenarios { CommandResult }
-import ./scene { Scene, csv_file, refusal, rows }
-import ./sites { one_quake }
+import ../volcano { point }
+import ./scene { csv_file, refusal }
+import ./sites { cross, one_quake }
 
 with scenarios
 
@@ -41,6 +42,29 @@ test "the defaults are those in NOTES.md" {
     expect help.cut_text(option).1 is some(rest)
       and rest.cut(')').0.ends_with("({value} by default")
   }
+}
+
+test "columns are found by name, and an arrival that's given in two time zones is one" {
+  expected = """
+    1 quake from 14 arrivals, with 0 left over
+
+    In no swarm: 1 quake
+    quake  origin time               east km  north km  depth km  stations  arrivals  rms s
+        1  2027-03-01T00:00:10.000Z     2.00      1.00      6.00         7        14  0.000
+
+    """
+  scene = cross()
+  var in_hawaii = "", in_utc = ""
+  for row in scene.waves(0s, point(2.0, 1.0, 6.0)) {
+    [station, wave, moment] = row.split(',').list() else panic("a row has three cells")
+    local = moment.replace("2027-03-01T00", "2027-02-28T14").replace("Z", "-10:00")
+    in_hawaii += "{local},3.5,{wave.lower_ascii()},{station}\r\n"
+    in_utc += "{moment},3.5,{wave},{station}\r\n"
+  }
+
+  piped = "Time,Amplitude,Wave,Station\r\n{in_hawaii}{in_utc}"
+  expect scene.run_exactly("stations - -p 5 -s 2.5", stdin: piped)
+    == CommandResult { stdout: expected }
 }
 
 test "the order of the rows has no effect" (seed: u8) {

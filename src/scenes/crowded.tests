@@ -4,7 +4,7 @@ import time
 import server/scenarios { CommandResult }
 import ../volcano { point }
 import ./scene { Scene, csv_file, on_the_day }
-import ./sites { example }
+import ./sites { cross, example }
 
 with scenarios
 
@@ -67,6 +67,18 @@ test "a quake's arrivals don't crowd a minute, unless --require removes it" {
   expect scene.run("--require PEAK").stdout
     == "0 quakes from 270 arrivals, with 270 left over\n"
       + missing_for("1 minute", "2027-03-01T00:00:00.000Z")
+}
+
+test "removed quakes crowd the minute that their arrivals came in" {
+  var scene = cross()
+  for i in 0..15 {
+    scene.arrivals += scene.waves(52s + 3.5s * i, point(0.0, 0.0, 5.0), lost: "C")
+  }
+
+  expect scene.run("--require C") == CommandResult {
+    stdout: "0 quakes from 180 arrivals, with 180 left over\n"
+      + missing_for("1 minute", "2027-03-01T00:01:00.000Z"),
+  }
 }
 
 test "every crowded minute is reported, and no other" (seed: u32) {

@@ -1,8 +1,9 @@
 // The CSV that --assignments and --quakes print.
 import server/scenarios { CommandResult }
 import ../volcano { point }
-import ./legs { out_and_back, quakes_at }
-import ./sites { one_quake, plain }
+import ./legs { out_and_back }
+import ./scene { Scene }
+import ./sites { one_quake, plain, quakes_at }
 
 with scenarios
 
@@ -63,6 +64,22 @@ test "--quakes marks a quake at an edge, and has only its header if there's no q
     "quake,time,east_km,north_km,depth_km,stations,arrivals,rms_s,at_edge,in_line,swarm,leg\n"
   expect one_quake().run("--quakes --max-depth 11.8").stdout.ends_with(",1,0,,\n")
   expect plain().run("--quakes") == CommandResult { stdout: header }
+}
+
+test "--quakes has a quake that's below --max-depth at that depth, with its mark" {
+  expected = """
+    quake,time,east_km,north_km,depth_km,stations,arrivals,rms_s,at_edge,in_line,swarm,leg
+    1,2027-03-01T00:00:10.000Z,0.00,0.00,6.00,5,10,0.000,0,0,,
+    2,2027-03-01T00:10:10.025Z,0.00,0.00,8.00,5,10,0.009,1,0,,
+
+    """
+  var scene = Scene {
+    stations: ["MID,0,0,0", "EAST,6,0,0", "WEST,-6,0,0", "NORTH,0,6,0", "SOUTH,0,-6,0"],
+  }
+
+  scene.arrivals += scene.waves(0s, point(0.0, 0.0, 6.0))
+  scene.arrivals += scene.waves(10m, point(0.0, 0.0, 8.1))
+  expect scene.run("--max-depth 8 --quakes") == CommandResult { stdout: expected }
 }
 
 test "--quakes is refused with --assignments" {

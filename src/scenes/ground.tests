@@ -4,7 +4,7 @@ import server/scenarios { CommandResult }
 import ../network { distance }
 import ../volcano { point }
 import ./scene { Scene, position_in, refusal, rows }
-import ./sites { example, one_quake }
+import ./sites { cross, example, one_quake }
 
 with scenarios
 
@@ -73,6 +73,14 @@ test "spot heights aren't silent, and --max-depth needn't be below them" {
   spots = each("", "1,0,0\n0,1,0\n1,1,2", "0,0,-12")
   with_terrain = Scene { ..one_quake(), terrain: [rows(spots)] }
   expect with_terrain.run("--max-depth 11.8") == one_quake().run("--max-depth 11.8")
+}
+
+test "--max-depth has to be below a station that's always offline too" {
+  var scene = cross()
+  scene.arrivals += scene.waves(0s, point(0.0, 0.0, 8.0))
+  scene.stations.push("HOLE,1,1,-3")
+  scene.outages = [["HOLE,,"]]
+  expect scene.run("--max-depth 3") == refusal("--max-depth has to be below every station")
 }
 
 // A volcano whose summit is 4 km high, at the middle of the map.

@@ -3,20 +3,9 @@ import server/scenarios { CommandResult }
 import ../network { Point }
 import ../volcano { point }
 import ./scene { Scene }
-import ./sites { cross }
+import ./sites { quakes_at }
 
 with scenarios
-
-// Returns a scene with quakes at these minutes. Each is put 2 ms later than the last, to break
-// ties.
-pub fn quakes_at(quakes: [(Int, Point)]) -> Scene {
-  var scene = cross()
-  for i, (minute, position) in quakes {
-    scene.arrivals += scene.waves(1m * minute + 2ms * i, position)
-  }
-
-  scene
-}
 
 // This swarm sits at 8 km for nine hours, and then rises at 5 km/h.
 fn takeoff() -> List<(Int, Point)> {
@@ -117,7 +106,7 @@ test "--min-leg can move where a leg starts, and is refused below 3" {
   expect descriptions(scene, "--min-leg 11") == expected
 
   refused = scene.run("--min-leg 2")
-  expect refused.exit_code == 2 and refused.stderr.contains("--min-leg")
+  expect refused.exit_code == 2 and refused.stdout == "" and refused.stderr.contains("--min-leg")
 }
 
 test "a swarm that sits, rises and turns east has three legs" {

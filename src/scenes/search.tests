@@ -2,7 +2,7 @@
 import server/scenarios { CommandResult }
 import ../volcano { point }
 import ./scene { csv_file, rows }
-import ./sites { example, one_quake }
+import ./sites { cross, example, one_quake }
 
 with scenarios
 
@@ -27,6 +27,22 @@ test "--tolerance decides whether a late arrival is taken" {
   scene.arrivals.push("NORTH,S,2027-01-08T12:00:06.1Z")
   expect scene.headline() == "1 quake from 10 arrivals, with 1 left over"
   expect scene.headline("--tolerance 10ms") == "1 quake from 10 arrivals, with 2 left over"
+}
+
+test "an arrival outside --tolerance doesn't count toward --min-arrivals" {
+  expected = """
+    1 quake from 26 arrivals, with 13 left over
+
+    In no swarm: 1 quake
+    quake  origin time               east km  north km  depth km  stations  arrivals  rms s
+        1  2027-03-01T00:00:10.000Z     0.00      0.00      8.00         7        13  0.000
+
+    """
+  var scene = cross()
+  scene.arrivals += scene.waves(0s, point(0.0, 0.0, 8.0), lost: "D,S")
+  scene.arrivals.push("D,S,2027-03-01T00:00:14.238452Z")  // This is 120 ms late.
+  scene.arrivals += scene.waves(10m, point(0.0, 0.0, 7.0), lost: "A")
+  expect scene.run("--tolerance 50ms --min-arrivals 13") == CommandResult { stdout: expected }
 }
 
 test "--margin decides how far past the stations a quake can be" {

@@ -1,4 +1,5 @@
-// The scenes that tests start from. Only `one_quake` has any arrivals.
+// The scenes that tests start from.
+import ../network { Point }
 import ./scene { Scene, rows }
 
 // A quake 12 km under the middle is 12, 13, 15, 15 and 20 km from these, in order.
@@ -30,6 +31,16 @@ pub fn ridge() -> Scene {
 // The ridge, with a station on each side of it.
 pub fn cross() -> Scene {
   Scene { stations: ridge().stations + ["F,0,7,0.5", "G,1,-7,0.5"] }
+}
+
+// The cross, with quakes at these minutes. Each is put 2 ms later than the last, to break ties.
+pub fn quakes_at(quakes: [(Int, Point)]) -> Scene {
+  var scene = cross()
+  for i, (minute, position) in quakes {
+    scene.arrivals += scene.waves(1m * minute + 2ms * i, position)
+  }
+
+  scene
 }
 
 const example_stations: Str = embed "../../examples/stations.csv"
