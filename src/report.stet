@@ -2,64 +2,14 @@
 import csv
 import time
 import unicode
+import ./cells { fixed, is_in_line, quake_row }
 import ./crowded { Run, crowded_runs }
-import ./drift { Drift, Shift, fit_drift }
-import ./layout { are_in_line }
-import ./ledger { ArrivalId, Ledger, Quake, stations_of }
+import ./drift_text { describe_swarm }
+import ./ledger { ArrivalId, Ledger }
 import ./legs { LegSize, Legs, divide }
-import ./network { Origin, Point }
+import ./network { Origin }
 import ./survey { Survey }
 import ./swarms { Linking, group }
-
-// A small negative number would otherwise print as -0.00.
-fn fixed(number: F64, places: u8) -> Text {
-  require places <= 15
-
-  (number.round_to(places) + 0.0).to_fixed(places)
-}
-
-fn rms_residual(survey: Survey, ledger: Ledger, quake: Quake) -> F64 {
-  squares = quake.picks.sum(id => {
-    survey.network.residual(quake.origin, ledger.arrivals[id]).float_seconds().powi(2)
-  })
-
-  (squares / F64(quake.picks.size)).sqrt()
-}
-
-// Only the stations that gave a quake its arrivals count.
-fn is_in_line(survey: Survey, ledger: Ledger, quake: Quake) -> Bool {
-  heard = stations_of(ledger.arrivals, quake.picks)
-  are_in_line(heard.map(station => survey.network.stations[station].position))
-}
-
-// `index` is the quake's position in the ledger.
-fn quake_row(survey: Survey, ledger: Ledger, index: Size) -> List<Text> {
-  require index < ledger.quakes.size
-  spec listed = ledger.quakes[index]
-  claim result.size >= 8
-    and result[0] == "{index + 1}"
-    and result[1] == time.format_ms(listed.origin.time)
-  claim result[5] == "{stations_of(ledger.arrivals, listed.picks).size}"
-    and result[6] == "{listed.picks.size}"
-
-  quake = ledger.quakes[index]
-  position = quake.origin.position
-  var row: List<Text> = [
-    "{index + 1}",
-    time.format_ms(quake.origin.time),
-    fixed(position.x, 2),
-    fixed(position.y, 2),
-    fixed(position.z, 2),
-    "{stations_of(ledger.arrivals, quake.picks).size}",
-    "{quake.picks.size}",
-    fixed(rms_residual(survey, ledger, quake), 3),
-  ]
-  var marks = List<Str>()
-  if quake.is_at_edge { marks.push("at edge") }
-  if is_in_line(survey, ledger, quake) { marks.push("in line") }
-  if not marks.is_empty() { row.push(marks.join(", ")) }
-  row
-}
 
 // Returns a table of the quakes at these positions in the ledger.
 fn quake_table(survey: Survey, ledger: Ledger, members: [Size]) -> Text {
@@ -75,89 +25,6 @@ fn quake_table(survey: Survey, ledger: Ledger, members: [Size]) -> Text {
   ]
   rows = [header] + members.map(member => quake_row(survey, ledger, member))
   unicode.format_table(rows, [:right, :left, :right, :right, :right, :right, :right, :right])
-}
-
-fn hours_minutes_seconds(span: Duration) -> Text {
-  total = span.seconds()
-  "{total / 3600}:{(total / 60 % 60).zero_pad(2)}:{(total % 60).zero_pad(2)}"
-}
-
-fn place(point: Point) -> Text {
-  "east {fixed(point.x, 2)}, north {fixed(point.y, 2)}, depth {fixed(point.z, 2)} km"
-}
-
-fn compass_point(bearing: Int) -> Str {
-  ["N", "NE", "E", "SE", "S", "SW", "W", "NW"][(2 * bearing + 45) / 90 % 8]
-}
-
-fn describe_shift(shift: Shift, direction: Str, span: Duration) -> Text {
-  amount = "{fixed(shift.km, 2)} ± {fixed(shift.margin, 2)} km"
-  if not shift.is_clear() { return "no clear drift ({amount})" }
-  "{amount} {direction}, at {fixed(shift.km * 3600.0 / span.float_seconds(), 3)} km/h"
-}
-
-fn describe_drift(drift: Drift) -> Text {
-  heading = "to the {compass_point(drift.bearing())} ({drift.bearing().zero_pad(3)}°)"
-  up_or_down = if drift.is_rising() { "upward" } else { "downward" }
-  "  from      {place(drift.start)}\n"
-    + "  to        {place(drift.end)}\n"
-    + "  position  {describe_shift(drift.horizontal(), heading, drift.span)}\n"
-    + "  depth     {describe_shift(drift.vertical(), up_or_down, drift.span)}\n"
-}
-
-// `note` ends the first line. Quakes at one moment have none, since they're never divided.
-fn drift_summary(origins: [Origin], note: Str) -> Text {
-  count = origins.size.with_noun("quake", "quakes")
-  drift = fit_drift(origins) else return "{count} at one moment, so it has no drift\n"
-  "{count} in {hours_minutes_seconds(drift.span)}{note}\n{describe_drift(drift)}"
-}
-
-// Returns the stations that gave any of these quakes an arrival, and were offline as some of them
-// began, but not all.
-fn partly_offline_stations(survey: Survey, ledger: Ledger, members: [Size]) -> List<Size> {
-  picks = members.flat_map(member => ledger.quakes[member].picks)
-  times = members.map(member => ledger.quakes[member].origin.time)
-  stations_of(ledger.arrivals, picks).keys().filter(index => {
-    station = survey.network.stations[index]
-    times.any(moment => station.is_online_at(moment))
-      and times.any(moment => not station.is_online_at(moment))
-  })
-}
-
-fn caution(count: Int, noun: Str, reason: Str) -> Text {
-  if count == 0 { return "" }
-  "  caution   the drift may be wrong, with {count.with_noun(noun, "{noun}s")} {reason}\n"
-}
-
-// A marked quake may really be somewhere else, and losing a station shifts the positions. The
-// drift's margins allow for neither.
-fn cautions(survey: Survey, ledger: Ledger, members: [Size]) -> Text {
-  at_edge = members.count(member => ledger.quakes[member].is_at_edge)
-  in_line = members.count(member => is_in_line(survey, ledger, ledger.quakes[member]))
-  offline = partly_offline_stations(survey, ledger, members).size
-  caution(at_edge, "quake", "at an edge")
-    + caution(in_line, "quake", "from stations in line")
-    + caution(offline, "station", "offline for part of it")
-}
-
-// A swarm and each of its legs are described alike.
-fn describe_quakes(survey: Survey, ledger: Ledger, members: [Size], note: Str) -> Text {
-  origins = members.map(member => ledger.quakes[member].origin)
-  drift_summary(origins, note) + cautions(survey, ledger, members)
-}
-
-fn indented(text: Str) -> Text { text.lines().map(line => "  {line}\n").join("") }
-
-fn describe_swarm(survey: Survey, ledger: Ledger, members: [Size], legs: Legs) -> Text {
-  if legs.size == 1 { return describe_quakes(survey, ledger, members, "") }
-
-  var text = describe_quakes(survey, ledger, members, ", with {legs.size.with_commas()} legs")
-  for number, leg in legs {
-    note = ", starting {time.format_ms(ledger.quakes[leg[0]].origin.time)}"
-    text += "\n" + indented("Leg {number + 1}: {describe_quakes(survey, ledger, leg, note)}")
-  }
-
-  text
 }
 
 fn headline(survey: Survey, ledger: Ledger) -> Text {
