@@ -6,10 +6,9 @@ import ./cells { fixed, is_in_line, quake_row }
 import ./crowded { Run, crowded_runs }
 import ./drift_text { describe_swarm }
 import ./ledger { ArrivalId, Ledger }
-import ./legs { LegSize, Legs, divide }
-import ./network { Origin }
+import ./legs { LegSize, Legs }
 import ./survey { Survey }
-import ./swarms { Linking, group }
+import ./swarms { Linking, all_origins, group, group_and_divide }
 
 // Returns a table of the quakes at these positions in the ledger.
 fn quake_table(survey: Survey, ledger: Ledger, members: [Size]) -> Text {
@@ -70,8 +69,6 @@ fn preface(survey: Survey, ledger: Ledger) -> Text {
   text
 }
 
-fn all_origins(ledger: Ledger) -> List<Origin> { ledger.quakes.map(quake => quake.origin) }
-
 // A part of the catalog. Its members are positions in the ledger.
 data Section { heading: Text, members: List<Size> }
 
@@ -87,20 +84,20 @@ fn sections(survey: Survey, ledger: Ledger, linking: Linking, min_leg: LegSize) 
   }
 
   // `--quakes` has the same swarms, with the same numbers.
-  claim every number, legs in divided_swarms(ledger, linking, min_leg) {
+  claim every number, legs in group_and_divide(ledger, linking, min_leg).swarms {
     number < result.size and result[number].members == legs.flat_map(leg => leg)
   }
 
-  origins = all_origins(ledger)
-  grouping = group(origins, linking)
+  grouping = group_and_divide(ledger, linking, min_leg)
+  spec undivided = group(all_origins(ledger), linking)
   var parts = List<Section>()
-  for number, members in grouping.swarms {
+  for number, legs in grouping.swarms {
     invariant every index in 0..ledger.quakes.size {
       parts.sum(section => section.members.count(member => member == index))
-        == grouping.swarms[..number].sum(swarm => swarm.count(member => member == index))
+        == undivided.swarms[..number].sum(swarm => swarm.count(member => member == index))
     }
 
-    legs = divide(origins, members, min_leg)
+    members = legs.flat_map(leg => leg)
     parts.push(Section {
       heading: "Swarm {number + 1}: {describe_swarm(survey, ledger, members, legs)}",
       members,
@@ -194,11 +191,6 @@ pub fn assignments(survey: Survey, ledger: Ledger) -> Text {
   writer.take_text()
 }
 
-fn divided_swarms(ledger: Ledger, linking: Linking, min_leg: LegSize) -> List<Legs> {
-  origins = all_origins(ledger)
-  group(origins, linking).swarms.map(members => divide(origins, members, min_leg))
-}
-
 // A quake's swarm, and its leg in that swarm. Both count from 0.
 data Membership { swarm: Size, leg: Size }
 
@@ -267,7 +259,10 @@ fn quake_csv_row(
 // Returns CSV with a row for each quake.
 pub fn quakes_csv(survey: Survey, ledger: Ledger, linking: Linking, min_leg: LegSize) -> Text {
   // The text is the header, each quake's row once and in order, and nothing else.
-  claim if memberships(ledger.quakes.size, divided_swarms(ledger, linking, min_leg)) returns all {
+  claim if memberships(
+    ledger.quakes.size,
+    group_and_divide(ledger, linking, min_leg).swarms,
+  ) returns all {
     if every index in 0..ledger.quakes.size {
       quake_csv_row(survey, ledger, index, all[index]) returns _
     } {
@@ -277,7 +272,7 @@ pub fn quakes_csv(survey: Survey, ledger: Ledger, linking: Linking, min_leg: Leg
     }
   }
 
-  found = memberships(ledger.quakes.size, divided_swarms(ledger, linking, min_leg))
+  found = memberships(ledger.quakes.size, group_and_divide(ledger, linking, min_leg).swarms)
   var writer = csv.Writer.for_programs(',', line_ending: :lf)
   writer.write_row(quake_columns)
   for index in 0..ledger.quakes.size {

@@ -1,6 +1,7 @@
 import random
 import ./associate { associate }
 import ./drift { fit_drift }
+import ./network { Origin }
 import ./volcano { at_second, by_time, point, shake }
 
 test "a swarm's drift is right or is doubted, wherever it leaves the box" (seed: u32) {

@@ -1,6 +1,8 @@
 // Groups quakes into swarms. Two quakes are linked if they're close in both place and time, and a
 // swarm is a chain of links, so it can travel far and last long.
 import graph
+import ./ledger { Ledger }
+import ./legs { LegSize, Legs, divide }
 import ./network { Origin, distance }
 
 pub data Linking { distance_km: F64, gap: Duration, min_quakes: Int }
@@ -70,4 +72,26 @@ pub fn group(origins: [Origin], linking: Linking) -> Grouping {
 
   grouping.isolated.sort()
   grouping
+}
+
+pub fn all_origins(ledger: Ledger) -> List<Origin> { ledger.quakes.map(quake => quake.origin) }
+
+// A grouping of the ledger's quakes, in which each swarm is divided into legs.
+pub data DividedGrouping { swarms: List<Legs>, isolated: List<Size> }
+
+// The catalog and `--quakes` both get their swarms and legs from here, so they agree.
+pub fn group_and_divide(ledger: Ledger, linking: Linking, min_leg: LegSize) -> DividedGrouping {
+  // Legs don't change which quakes are in which swarm.
+  spec undivided = group(all_origins(ledger), linking)
+  claim result.isolated == undivided.isolated and result.swarms.size == undivided.swarms.size
+  claim every number, legs in result.swarms {
+    legs.flat_map(leg => leg) == undivided.swarms[number]
+  }
+
+  origins = all_origins(ledger)
+  grouping = group(origins, linking)
+  DividedGrouping {
+    swarms: grouping.swarms.map(members => divide(origins, members, min_leg)),
+    isolated: grouping.isolated,
+  }
 }
