@@ -26,11 +26,11 @@ pub fn is_in_line(survey: Survey, ledger: Ledger, quake: Quake) -> Bool {
   are_in_line(heard.map(station => survey.network.stations[station].position))
 }
 
-// `index` is the quake's position in the ledger.
-pub fn quake_row(survey: Survey, ledger: Ledger, index: Size) -> List<Text> {
+// Returns the cells that begin a quake's row. `index` is its position in the ledger.
+pub fn quake_cells(survey: Survey, ledger: Ledger, index: Size) -> List<Text> {
   require index < ledger.quakes.size
   spec listed = ledger.quakes[index]
-  claim result.size >= 8
+  claim result.size == 8
     and result[0] == "{index + 1}"
     and result[1] == time.format_ms(listed.origin.time)
   claim result[5] == "{stations_of(ledger.arrivals, listed.picks).size}"
@@ -38,7 +38,7 @@ pub fn quake_row(survey: Survey, ledger: Ledger, index: Size) -> List<Text> {
 
   quake = ledger.quakes[index]
   position = quake.origin.position
-  var row: List<Text> = [
+  [
     "{index + 1}",
     time.format_ms(quake.origin.time),
     fixed(position.x, 2),
@@ -48,9 +48,4 @@ pub fn quake_row(survey: Survey, ledger: Ledger, index: Size) -> List<Text> {
     "{quake.picks.size}",
     fixed(rms_residual(survey, ledger, quake), 3),
   ]
-  var marks = List<Str>()
-  if quake.is_at_edge { marks.push("at edge") }
-  if is_in_line(survey, ledger, quake) { marks.push("in line") }
-  if not marks.is_empty() { row.push(marks.join(", ")) }
-  row
 }

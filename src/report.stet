@@ -2,7 +2,7 @@
 import csv
 import time
 import unicode
-import ./cells { fixed, is_in_line, quake_row }
+import ./cells { fixed, is_in_line, quake_cells }
 import ./crowded { Run, crowded_runs }
 import ./drift_text { describe_swarm }
 import ./ledger { ArrivalId, Ledger }
@@ -10,11 +10,23 @@ import ./legs { LegSize, Legs }
 import ./survey { Survey }
 import ./swarms { Linking, all_origins, group, group_and_divide }
 
+// The last cell has the quake's marks in words, and is blank if it has none.
+fn table_row(survey: Survey, ledger: Ledger, index: Size) -> List<Text> {
+  require index < ledger.quakes.size
+  claim result.size == 9 and result[..8] == quake_cells(survey, ledger, index)
+
+  quake = ledger.quakes[index]
+  var marks = List<Str>()
+  if quake.is_at_edge { marks.push("at edge") }
+  if is_in_line(survey, ledger, quake) { marks.push("in line") }
+  quake_cells(survey, ledger, index) + [marks.join(", ")]
+}
+
 // Returns a table of the quakes at these positions in the ledger.
 fn quake_table(survey: Survey, ledger: Ledger, members: [Size]) -> Text {
   claim before unicode.format_table(rows, _) {
     rows.size == 1 + members.size
-      and every i, member in members { rows[i + 1] == quake_row(survey, ledger, member) }
+      and every i, member in members { rows[i + 1] == table_row(survey, ledger, member) }
   }
 
   claim last unicode.format_table returned text and result == text
@@ -22,7 +34,7 @@ fn quake_table(survey: Survey, ledger: Ledger, members: [Size]) -> Text {
   header: List<Text> = [
     "quake", "origin time", "east km", "north km", "depth km", "stations", "arrivals", "rms s",
   ]
-  rows = [header] + members.map(member => quake_row(survey, ledger, member))
+  rows = [header] + members.map(member => table_row(survey, ledger, member))
   unicode.format_table(rows, [:right, :left, :right, :right, :right, :right, :right, :right])
 }
 
@@ -238,22 +250,20 @@ fn quake_csv_row(
   membership: Membership?,
 ) -> List<Text> {
   require index < ledger.quakes.size
-  claim result.size == 12 and result[..8] == quake_row(survey, ledger, index)[..8]
+  claim result.size == 12 and result[..8] == quake_cells(survey, ledger, index)
   claim match membership {
     some(within) => result[10] == "{within.swarm + 1}" and result[11] == "{within.leg + 1}"
     none => result[10] == "" and result[11] == ""
   }
 
   quake = ledger.quakes[index]
-  var row = quake_row(survey, ledger, index)
-  row.truncate(8)  // The table has the marks in words.
-  row.append(["{Int(quake.is_at_edge)}", "{Int(is_in_line(survey, ledger, quake))}", "", ""])
-  if membership is some(within) {
-    row[10] = "{within.swarm + 1}"
-    row[11] = "{within.leg + 1}"
+  marks = [quake.is_at_edge, is_in_line(survey, ledger, quake)].map(is_marked => "{Int(is_marked)}")
+  swarm_and_leg: List<Text> = match membership {
+    some(within) => ["{within.swarm + 1}", "{within.leg + 1}"]
+    none => ["", ""]
   }
 
-  row
+  quake_cells(survey, ledger, index) + marks + swarm_and_leg
 }
 
 // Returns CSV with a row for each quake.
