@@ -1,4 +1,6 @@
-// Finds the minutes that had too many arrivals to sort, going by how many were left over.
+// Finds the minutes that had too many arrivals to sort, going by how many were left over, and words
+// their cautions.
+import time
 import ./ledger { Ledger }
 import ./network { Network, is_usable }
 
@@ -6,7 +8,7 @@ import ./network { Network, is_usable }
 const swamping = 30
 
 // A minute of the UTC clock, counted from the start of 1970.
-pub type Minute = Int
+type Minute = Int
 
 fn minute_of(moment: Moment) -> Minute {
   claim 60_000_000 * result <= moment.micros() < 60_000_000 * (result + 1)
@@ -27,7 +29,7 @@ spec fn left_over(network: Network, ledger: Ledger, minute: Int, station: Int) -
 }
 
 // At least the minimum of stations each have 30 or more usable arrivals left over in the minute.
-pub spec fn is_crowded(network: Network, ledger: Ledger, minute: Int) -> Bool {
+spec fn is_crowded(network: Network, ledger: Ledger, minute: Int) -> Bool {
   range_list(0, network.stations.size)
       .count(station => left_over(network, ledger, minute, station) >= 30)
     >= ledger.min_stations
@@ -91,7 +93,7 @@ fn crowded_minutes(network: Network, ledger: Ledger) -> List<Minute> {
 }
 
 // The minutes from `first` to `last`, including both.
-pub data Run { first: Minute, last: Minute }
+data Run { first: Minute, last: Minute }
 
 // The runs are in order, none is empty, and there's a gap after each.
 spec fn are_apart(runs: [Run]) -> Bool {
@@ -101,7 +103,7 @@ spec fn are_apart(runs: [Run]) -> Bool {
 }
 
 // Returns the runs of consecutive crowded minutes, earliest first.
-pub fn crowded_runs(network: Network, ledger: Ledger) -> List<Run> {
+fn crowded_runs(network: Network, ledger: Ledger) -> List<Run> {
   // Every crowded minute is in a run, and no other.
   claim if ledger.min_stations >= 1 {
     every minute: Minute {
@@ -140,4 +142,18 @@ fn runs_of(minutes: [Minute]) -> List<Run> {
   }
 
   runs
+}
+
+fn crowding_caution(run: Run) -> Text {
+  length = (run.last - run.first + 1).with_noun("minute", "minutes")
+  start = time.format_ms(Moment.from_seconds(60 * run.first))
+  "  caution   quakes may be missing for {length} from {start}, with too many arrivals to sort"
+}
+
+// Returns a line for each run of crowded minutes, without its line ending.
+pub fn crowding_cautions(network: Network, ledger: Ledger) -> List<Text> {
+  spec runs = crowded_runs(network, ledger)
+  claim result.size == runs.size and every i, run in runs { result[i] == crowding_caution(run) }
+
+  crowded_runs(network, ledger).map(run => crowding_caution(run))
 }

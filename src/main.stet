@@ -3,12 +3,14 @@ import cli
 import io
 import system
 import ./associate { associate }
+import ./catalog { catalog }
 import ./chance { Probability }
+import ./crowded { crowding_cautions }
+import ./exports { assignments_csv, quakes_csv }
 import ./grid { Extent, Grid, Spacing }
 import ./input
 import ./legs { LegSize }
 import ./network { Network, Point, Speed, Station }
-import ./report
 import ./required { remove_missed }
 import ./survey { Survey, Tolerance }
 import ./swarms { Linking }
@@ -147,7 +149,7 @@ fn run(options: Options) -> Output {
   claim if succeeds and options.assignments {
     last load_survey returned survey
       and last remove_missed returned ledger
-      and result.text == report.assignments(survey, ledger)
+      and result.text == assignments_csv(survey, ledger)
   }
 
   spec asked = Linking {
@@ -160,9 +162,9 @@ fn run(options: Options) -> Output {
     last load_survey returned survey
       and last remove_missed returned ledger
       and if options.quakes {
-        result.text == report.quakes_csv(survey, ledger, asked, options.min_leg)
+        result.text == quakes_csv(survey, ledger, asked, options.min_leg)
       } else {
-        result.text == report.catalog(survey, ledger, asked, options.min_leg)
+        result.text == catalog(survey, ledger, asked, options.min_leg)
       }
   }
 
@@ -170,7 +172,7 @@ fn run(options: Options) -> Output {
   claim if succeeds and (options.assignments or options.quakes) {
     last load_survey returned survey
       and last remove_missed returned ledger
-      and result.cautions == report.crowding_cautions(survey, ledger)
+      and result.cautions == crowding_cautions(survey.network, ledger)
   }
 
   survey = load_survey(options)
@@ -188,16 +190,16 @@ fn run(options: Options) -> Output {
   }
 
   if not options.assignments and not options.quakes {
-    return Output { text: report.catalog(survey, ledger, linking, options.min_leg), cautions: [] }
+    return Output { text: catalog(survey, ledger, linking, options.min_leg), cautions: [] }
   }
 
   text = if options.assignments {
-    report.assignments(survey, ledger)
+    assignments_csv(survey, ledger)
   } else {
-    report.quakes_csv(survey, ledger, linking, options.min_leg)
+    quakes_csv(survey, ledger, linking, options.min_leg)
   }
 
-  Output { text, cautions: report.crowding_cautions(survey, ledger) }
+  Output { text, cautions: crowding_cautions(survey.network, ledger) }
 }
 
 fn report_error(exit_code: u8, message: Str) -> u8 {
