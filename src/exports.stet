@@ -7,6 +7,30 @@ import ./legs { LegSize, Legs }
 import ./survey { Survey }
 import ./swarms { Linking, group_and_divide }
 
+spec fn csv_line(cells: [Text]) -> [u8] { csv.format_row(cells, cells.size, ',') + "\n" }
+
+// Rows are made one at a time, so that a large file's cells aren't all in memory at once.
+fn csv_text(columns: [Text], row_count: Size, row_at: fn(Size) -> List<Text>) -> Text {
+  claim if every index in 0..row_count { row_at(index) returns _ } {
+    result
+      == csv_line(columns) + range_list(0, row_count).flat_map(index => csv_line(row_at(index)))
+  }
+
+  var writer = csv.Writer.for_programs(',', line_ending: :lf)
+  writer.write_row(columns)
+  for index in 0..row_count {
+    invariant writer.pending_text()
+      == csv_line(columns) + range_list(0, index).flat_map(done => csv_line(row_at(done)))
+    invariant not writer.escapes_formulas()
+      and writer.separator_byte() == ','
+      and writer.row_ending() == :lf
+
+    writer.write_row(row_at(index))
+  }
+
+  writer.take_text()
+}
+
 const assignment_columns: List<Text> = ["station", "wave", "time", "quake", "residual_s"]
 
 // A leftover has no quake and no residual.
@@ -35,8 +59,6 @@ fn assignment_row(survey: Survey, ledger: Ledger, id: ArrivalId) -> List<Text> {
   row
 }
 
-spec fn csv_line(cells: [Text]) -> [u8] { csv.format_row(cells, cells.size, ',') + "\n" }
-
 // Returns CSV with a row for each arrival.
 pub fn assignments_csv(survey: Survey, ledger: Ledger) -> Text {
   // The text is the header, each arrival's row once and in order, and nothing else.
@@ -46,20 +68,7 @@ pub fn assignments_csv(survey: Survey, ledger: Ledger) -> Text {
         .flat_map(id => csv_line(assignment_row(survey, ledger, id)))
   }
 
-  var writer = csv.Writer.for_programs(',', line_ending: :lf)
-  writer.write_row(assignment_columns)
-  for id in 0..ledger.arrivals.size {
-    invariant writer.pending_text()
-      == csv_line(assignment_columns)
-        + range_list(0, id).flat_map(done => csv_line(assignment_row(survey, ledger, done)))
-    invariant not writer.escapes_formulas()
-      and writer.separator_byte() == ','
-      and writer.row_ending() == :lf
-
-    writer.write_row(assignment_row(survey, ledger, id))
-  }
-
-  writer.take_text()
+  csv_text(assignment_columns, ledger.arrivals.size, id => assignment_row(survey, ledger, id))
 }
 
 // A quake's swarm, and its leg in that swarm. Both count from 0.
@@ -142,18 +151,5 @@ pub fn quakes_csv(survey: Survey, ledger: Ledger, linking: Linking, min_leg: Leg
   }
 
   found = memberships(ledger.quakes.size, group_and_divide(ledger, linking, min_leg).swarms)
-  var writer = csv.Writer.for_programs(',', line_ending: :lf)
-  writer.write_row(quake_columns)
-  for index in 0..ledger.quakes.size {
-    invariant writer.pending_text()
-      == csv_line(quake_columns) + range_list(0, index)
-        .flat_map(done => csv_line(quake_csv_row(survey, ledger, done, found[done])))
-    invariant not writer.escapes_formulas()
-      and writer.separator_byte() == ','
-      and writer.row_ending() == :lf
-
-    writer.write_row(quake_csv_row(survey, ledger, index, found[index]))
-  }
-
-  writer.take_text()
+  csv_text(quake_columns, found.size, index => quake_csv_row(survey, ledger, index, found[index]))
 }
