@@ -63,6 +63,13 @@ Options is cli.Cli {
   swarm_distance as "--swarm-distance KM"
 }
 
+// What's printed on standard output.
+type Format = catalog | assignments | quakes
+
+fn Options.format(self) -> Format {
+  if @assignments { :assignments } else if @quakes { :quakes } else { :catalog }
+}
+
 type Unusable { message: Text }
 
 // Reads a file, or standard input if there's no path, and adds its name to any problem.
@@ -189,17 +196,17 @@ fn run(options: Options) -> Output {
     min_quakes: options.min_swarm,
   }
 
-  if not options.assignments and not options.quakes {
-    return Output { text: catalog(survey, ledger, linking, options.min_leg), cautions: [] }
+  match options.format() {
+    :catalog => Output { text: catalog(survey, ledger, linking, options.min_leg), cautions: [] }
+    :assignments => Output {
+      text: assignments_csv(survey, ledger),
+      cautions: crowding_cautions(survey.network, ledger),
+    }
+    :quakes => Output {
+      text: quakes_csv(survey, ledger, linking, options.min_leg),
+      cautions: crowding_cautions(survey.network, ledger),
+    }
   }
-
-  text = if options.assignments {
-    assignments_csv(survey, ledger)
-  } else {
-    quakes_csv(survey, ledger, linking, options.min_leg)
-  }
-
-  Output { text, cautions: crowding_cautions(survey.network, ledger) }
 }
 
 fn report_error(exit_code: u8, message: Str) -> u8 {
