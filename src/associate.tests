@@ -63,6 +63,19 @@ test "more support wins, and then the earlier seed" {
   expect is_better(Candidate { ..later, support: 501 }, earlier)
 }
 
+test "a rival from another grid wins only with more support" {
+  first = Candidate {
+    seed: 1,
+    quake: Quake { origin: origin_at(0.0, 0.0, 0.0, 1.0), picks: [] },
+    support: 500,
+  }
+
+  tied = Candidate { ..first, quake: Quake { ..first.quake, picks: [1] } }
+  better = Candidate { ..tied, support: 501 }
+  expect winner(first, tied) == first and winner(first, better) == better
+  expect winner(first, none) == first and winner(none, tied) == tied
+}
+
 test "a quake needs enough stations, and enough arrivals" {
   survey = volcano.survey()
   arrivals = shake(survey.network, origin_at(10.0, 0.2, 0.3, 3.0))
@@ -132,8 +145,8 @@ test "wherever an offline station stands, no candidate has less support for it" 
   with_dead = with_dead_station(survey, position)
   for _ in 0..8 {
     id = rng.below(ledger.arrivals.size)
-    without = propose(survey, ledger, id) else continue
-    expect propose(with_dead, ledger, id) is some(found)
+    without = best_of_all_grids(survey, ledger, id) else continue
+    expect best_of_all_grids(with_dead, ledger, id) is some(found)
       and (found == without or found.support > without.support)
   }
 }
@@ -147,8 +160,9 @@ test "a distant offline station changes no candidate under terrain" (seed: u32) 
   strays = shake(survey.network, origin_at(25.0, 0.0, 0.0, 1.0))[10..]
   ledger = Ledger(by_time(real + strays), 4)
   id = rng.below(10)
-  without = propose(survey, ledger, id) else return
-  expect propose(with_dead_station(survey, point(70.0, 0.0, 0.0)), ledger, id) is some(found)
+  without = best_of_all_grids(survey, ledger, id) else return
+  expect best_of_all_grids(with_dead_station(survey, point(70.0, 0.0, 0.0)), ledger, id)
+      is some(found)
     and (found == without or found.support > without.support)
 }
 
@@ -178,7 +192,8 @@ test "every arrival leads to a quake that's just past the online stations' box" 
   survey = with_dead_station(volcano.survey(), point(13.5, 0.0, 0.0))
   origin = origin_at(10.0, 7.1, 1.0, 4.0)
   ledger = Ledger(by_time(shake(survey.network, origin)[..16]), 4)
-  expect propose(survey, ledger, each(0..16)) is some(candidate) and not candidate.quake.is_at_edge
+  expect best_of_all_grids(survey, ledger, each(0..16)) is some(candidate)
+    and not candidate.quake.is_at_edge
 }
 
 test "a borehole station doesn't lower the ground during its outage" {
@@ -240,7 +255,7 @@ test "outages that none of a candidate's waves fell in don't lower the bar for i
   ledger = Ledger(by_time(arrivals.filter(arrival => not patchy.network.is_glitch(arrival))), 4)
   for _ in 0..8 {
     id = rng.below(ledger.arrivals.size)
-    candidate = propose(patchy, ledger, id) else continue
+    candidate = best_of_all_grids(patchy, ledger, id) else continue
     was_missed = shake(usual.network, candidate.quake.origin).any(wave => {
       patchy.network.stations[wave.station].has_outage_in(wave.time - 151ms, wave.time + 151ms)
     })
@@ -258,7 +273,7 @@ test "a faint quake that's lost among others is found in the leftovers" {
   arrivals = by_time(strong.flat_map(origin => shake(survey.network, origin)) + faint)
 
   untouched = Ledger(arrivals, 4)
-  at_first = untouched.leftovers().filter_map(seed => propose(survey, untouched, seed))
+  at_first = untouched.leftovers().filter_map(seed => best_of_all_grids(survey, untouched, seed))
   expect at_first.all(candidate => candidate.quake.origin.position.z > 5.0)
   expect associate(survey, arrivals, 4).quakes.size == 7
 }
