@@ -155,7 +155,7 @@ The counts are for made-up quakes under the example's stations.
 - Legs may miss or understate a change that's small, or has fewer than `--min-leg` quakes so far.
 - Losing a station can shift the positions enough to start a leg. Only the swarm gets the caution then,
   if the network didn't change within either leg.
-- A burst of noise can give false quakes. Crowding is averaged over many seconds, so 30 false
+- A burst of noise can give false quakes. The stray rate is averaged over many seconds, so 30 false
   detections within one second can give two or three, and a spike on every station at once a deep one.
 - `--require` also removes a real quake that its station missed, even one that faded before it got there,
   or whose only arrival there went to an overlapping quake. A stray at that station can let a gust through.
@@ -227,7 +227,7 @@ The proofs say nothing of a run that panics.
 - That steady noise gives at most twice the quakes that `--max-chance` allows, and that a clean quake in
   quiet surroundings is listed.
 - That a station in a borehole under another doesn't hide the quakes above it.
-- That repeat triggers don't affect the search or the crowding.
+- That repeat triggers don't affect the search or the stray rate.
 - That terrain is searched, takes away no ground, and doesn't widen the search.
 - That the quakes under a summit or an outlying station are still found while it's offline.
 - Which quakes make a swarm, its drift, the printed positions and residuals, the marks, the

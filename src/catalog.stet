@@ -1,7 +1,7 @@
 // Lays out the catalog: its first lines, then each swarm, and then the quakes that are in none.
 import unicode
 import ./cells { is_in_line, quake_cells }
-import ./crowded { crowding_cautions }
+import ./crowded { crowded_minute_cautions }
 import ./drift_text { describe_swarm }
 import ./ledger { Ledger }
 import ./legs { LegSize }
@@ -56,12 +56,12 @@ fn headline(survey: Survey, ledger: Ledger) -> Text {
 
 // What comes before the sections.
 fn preface(survey: Survey, ledger: Ledger) -> Text {
-  claim if crowding_cautions(survey.network, ledger) returns lines {
+  claim if crowded_minute_cautions(survey.network, ledger) returns lines {
     result == headline(survey, ledger).bytes + lines.flat_map(line => "{line}\n".bytes)
   }
 
   var text = headline(survey, ledger)
-  for line in crowding_cautions(survey.network, ledger) { text += "{line}\n" }
+  for line in crowded_minute_cautions(survey.network, ledger) { text += "{line}\n" }
   text
 }
 

@@ -1,4 +1,4 @@
-// How many arrivals it takes to stand out from a crowd of unrelated ones.
+// How many arrivals it takes to stand out from the strays, which are unrelated ones.
 
 pub type Probability = F64 where 0.0 < it <= 1.0, "has to be above 0, and at most 1"
 

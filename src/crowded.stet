@@ -144,16 +144,17 @@ fn runs_of(minutes: [Minute]) -> List<Run> {
   runs
 }
 
-fn crowding_caution(run: Run) -> Text {
+fn crowded_minute_caution(run: Run) -> Text {
   length = (run.last - run.first + 1).with_noun("minute", "minutes")
   start = time.format_ms(Moment.from_seconds(60 * run.first))
   "  caution   quakes may be missing for {length} from {start}, with too many arrivals to sort"
 }
 
 // Returns a line for each run of crowded minutes, without its line ending.
-pub fn crowding_cautions(network: Network, ledger: Ledger) -> List<Text> {
+pub fn crowded_minute_cautions(network: Network, ledger: Ledger) -> List<Text> {
   spec runs = crowded_runs(network, ledger)
-  claim result.size == runs.size and every i, run in runs { result[i] == crowding_caution(run) }
+  claim result.size == runs.size
+    and every i, run in runs { result[i] == crowded_minute_caution(run) }
 
-  crowded_runs(network, ledger).map(run => crowding_caution(run))
+  crowded_runs(network, ledger).map(run => crowded_minute_caution(run))
 }

@@ -5,7 +5,7 @@ import system
 import ./associate { associate }
 import ./catalog { catalog }
 import ./chance { Probability }
-import ./crowded { crowding_cautions }
+import ./crowded { crowded_minute_cautions }
 import ./exports { assignments_csv, quakes_csv }
 import ./grid { Extent, Grid, Spacing }
 import ./input
@@ -179,7 +179,7 @@ fn run(options: Options) -> Output {
   claim if succeeds and (options.assignments or options.quakes) {
     last load_survey returned survey
       and last remove_missed returned ledger
-      and result.cautions == crowding_cautions(survey.network, ledger)
+      and result.cautions == crowded_minute_cautions(survey.network, ledger)
   }
 
   survey = load_survey(options)
@@ -200,11 +200,11 @@ fn run(options: Options) -> Output {
     :catalog => Output { text: catalog(survey, ledger, linking, options.min_leg), cautions: [] }
     :assignments => Output {
       text: assignments_csv(survey, ledger),
-      cautions: crowding_cautions(survey.network, ledger),
+      cautions: crowded_minute_cautions(survey.network, ledger),
     }
     :quakes => Output {
       text: quakes_csv(survey, ledger, linking, options.min_leg),
-      cautions: crowding_cautions(survey.network, ledger),
+      cautions: crowded_minute_cautions(survey.network, ledger),
     }
   }
 }

@@ -64,7 +64,7 @@ pub spec fn is_usable(network: Network, arrival: Arrival) -> Bool {
   was_recorded(network, arrival) and not arrival.is_repeat_trigger
 }
 
-// Only these arrivals take part in the search and the crowding.
+// Only these arrivals take part in the search, the stray rate and the crowded minutes.
 pub fn Network.can_use(self, arrival: Arrival) -> Bool {
   claim result == is_usable(self, arrival)
 

@@ -54,9 +54,9 @@ pub fn Survey.reach(self) -> Duration {
   seconds(farthest * @network.slowness(:slow) + 2.0 * @coarse_window(:slow, :slow))
 }
 
-// Returns how long before and after a seed a station's crowding is averaged. It doesn't depend on
-// any third station, so it can't matter which of those are listed or online.
-fn Survey.crowding_span(self, seed: Arrival, station: Point) -> Duration {
+// Returns how long before and after a seed a station's stray rate is averaged. It doesn't depend
+// on any third station, so it can't matter which of those are listed or online.
+fn Survey.stray_rate_span(self, seed: Arrival, station: Point) -> Duration {
   seed_station = @network.stations[seed.station].position
   seconds(@grid.extent_around(seed_station, station) * @network.slowness(:slow)) + @tolerance
 }
@@ -117,7 +117,7 @@ pub fn Survey.neighbors(self, ledger: Ledger, seed_id: ArrivalId) -> Neighbors {
 
   seed = ledger.arrivals[seed_id]
   var reach = @reach()
-  for station in @network.stations { reach = max(reach, @crowding_span(seed, station.position)) }
+  for station in @network.stations { reach = max(reach, @stray_rate_span(seed, station.position)) }
   first = ledger.arrivals.partition_point(arrival => arrival.time < seed.time - reach)
   end = ledger.arrivals.partition_point(arrival => arrival.time <= seed.time + reach)
 
@@ -148,7 +148,7 @@ pub fn Survey.neighbors(self, ledger: Ledger, seed_id: ArrivalId) -> Neighbors {
 
   // Until there's a quake, it isn't known which outages will excuse a channel, so all of them do.
   needed = @arrivals_needed(seed, channels, channel => {
-    span = @crowding_span(seed, channel.position)
+    span = @stray_rate_span(seed, channel.position)
     @network.stations[channel.station].has_outage_in(seed.time - span, seed.time + span)
   })
 
@@ -173,7 +173,7 @@ pub fn Survey.is_enough(self, seed: Arrival, neighbors: Neighbors, quake: Quake)
   })
 }
 
-// Returns the fewest arrivals that make a quake, which is more where the channels are crowded.
+// Returns the fewest arrivals that make a quake, which is more where the stray rate is high.
 // Excusing a channel never raises it.
 fn Survey.arrivals_needed(
   self,
@@ -187,7 +187,7 @@ fn Survey.arrivals_needed(
   for channel in channels {
     if channel.station == seed.station and channel.wave == seed.wave { continue }
 
-    span = @crowding_span(seed, channel.position)
+    span = @stray_rate_span(seed, channel.position)
     count = channel.onsets.count(onset => onset.offset.abs() <= span.float_seconds())
     if count == 0 { continue }
 
