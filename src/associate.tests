@@ -1,7 +1,8 @@
 import random
-import ./network { Origin, Outage, distance }
+import ./network { Origin, distance, seconds }
 import ./volcano {
-  at_second, by_time, jumble, noise, origin_at, point, random_origin, shake, with_dead_station,
+  at_second, by_time, jumble, noise, origin_at, point, random_origin, shake, take_offline,
+  with_dead_station,
 }
 
 fn quakes_in(survey: Survey, arrivals: [Arrival], min_stations: Int = 4) -> List<Quake> {
@@ -89,9 +90,7 @@ test "a quake that the nearest stations missed is believed only if they were off
   far_only = shake(survey.network, origin_at(10.0, 0.2, 0.3, 3.0))[8..]
   expect quakes_in(survey, far_only).is_empty()
 
-  for edit station in survey.network.stations[..4] {
-    station.outages.push(Outage { from: at_second(5.0), to: at_second(15.0) })
-  }
+  for edit station in survey.network.stations[..4] { take_offline(edit station, from: 5s, to: 15s) }
 
   expect quakes_in(survey, far_only).size == 1
 }
@@ -168,7 +167,7 @@ test "a distant offline station changes no candidate under terrain" (seed: u32) 
 
 test "a quake just under a summit is found while the summit's station is offline" {
   var survey = volcano.survey()
-  survey.network.stations[0].outages.push(Outage { from: at_second(5.0), to: at_second(15.0) })
+  take_offline(edit survey.network.stations[0], from: 5s, to: 15s)
   if each(false, true) { survey = with_dead_station(survey, point(0.1, 0.1, 1.0)) }
 
   // That's above every station that's online.
@@ -198,7 +197,8 @@ test "every arrival leads to a quake that's just past the online stations' box" 
 
 test "a borehole station doesn't lower the ground during its outage" {
   var survey = with_dead_station(volcano.survey(), point(0.5, 0.5, 1.0))
-  survey.network.stations[8].outages = [Outage { from: at_second(5.0), to: at_second(15.0) }]
+  survey.network.stations[8].outages = []
+  take_offline(edit survey.network.stations[8], from: 5s, to: 15s)
   origin = origin_at(10.0, 0.5, 0.5, -0.5)
   quakes = quakes_in(survey, shake(survey.network, origin)[..16])
   expect quakes.size == 1 and is_close(quakes[0].origin, origin)
@@ -234,9 +234,7 @@ test "a storm of false detections gives no quake, unless chance is allowed" {
 
 test "a storm still gives no quake if the stations drop out for a moment" {
   var rng = random.new(1), survey = volcano.survey()
-  for edit station in survey.network.stations {
-    station.outages.push(Outage { from: at_second(20.0), to: at_second(20.5) })
-  }
+  for edit station in survey.network.stations { take_offline(edit station, from: 20s, to: 20.5s) }
 
   expect quakes_in(survey, noise(edit rng, 150, 40.0)).is_empty()
 }
@@ -245,8 +243,8 @@ test "outages that none of a candidate's waves fell in don't lower the bar for i
   var rng = random.new(seed), patchy = volcano.survey()
   for edit station in patchy.network.stations {
     for _ in 0..rng.below(3) {
-      from = at_second(20.0 * rng.float())
-      station.outages.push(Outage { from, to: from + 1ms * rng.below(200) })
+      from = seconds(20.0 * rng.float())
+      take_offline(edit station, from, from + 1ms * rng.below(200))
     }
   }
 
@@ -297,7 +295,7 @@ test "stations that chatter and then go offline don't raise the bar for a quake"
   var survey = volcano.survey()
   var arrivals = copy shake(survey.network, origin_at(10.0, 0.4, 0.7, 3.0))[1..7]
   for station in 4..8 {
-    survey.network.stations[station].outages.push(Outage { from: at_second(5.0), to: none })
+    take_offline(edit survey.network.stations[station], from: 5s)
     for i in 0..40 {
       time = at_second(2.0 + 0.05 * F64(i))
       arrivals += [Arrival { time, station, wave: :fast }, Arrival { time, station, wave: :slow }]
@@ -328,7 +326,7 @@ test "a quake isn't lost by saying that a distant, silent station was offline" {
 
 test "what a station reports while it's offline is left over" {
   var survey = volcano.survey()
-  survey.network.stations[2].outages.push(Outage { from: none, to: none })
+  take_offline(edit survey.network.stations[2])
   ledger = associate(survey, by_time(shake(survey.network, origin_at(10.0, 0.4, 0.7, 3.0))), 4)
   expect ledger.quakes.size == 1
   expect ledger.leftovers().map(id => ledger.arrivals[id].station) == [2, 2]

@@ -1,7 +1,7 @@
 import random
 import ./associate { associate }
-import ./network { Arrival, Outage }
-import ./volcano { at_second, by_time, jumble, origin_at, point, shake, with_dead_station }
+import ./network { Arrival }
+import ./volcano { by_time, jumble, origin_at, point, shake, take_offline, with_dead_station }
 
 fn sort_out(survey: Survey, arrivals: [Arrival], required: [Size]) -> Ledger {
   remove_missed(survey, associate(survey, by_time(arrivals), 4), required)
@@ -59,7 +59,7 @@ test "a removed quake's arrivals are left over, even those that another quake wo
 
 test "an offline required station is excused, and the others aren't" {
   var survey = volcano.survey()
-  survey.network.stations[0].outages.push(Outage { from: at_second(5.0), to: at_second(15.0) })
+  take_offline(edit survey.network.stations[0], from: 5s, to: 15s)
   during = shake(survey.network, origin_at(10.0, 0.2, 0.3, 3.0))
   after = shake(survey.network, origin_at(20.0, 0.2, 0.3, 3.0))
   expect sizes(survey, during[2..], [0, 1]) == [14]

@@ -1,14 +1,11 @@
-import ./network { Outage }
-import ./volcano { origin_at }
+import ./volcano { origin_at, take_offline }
 
 // A quake under the summit, so the stations are in order of distance from it.
 fn under_summit() -> Origin { origin_at(100.0, 0.0, 0.0, 3.0) }
 
 fn support_with(heard: [Size], offline: [Size]) -> Int? {
   var network = volcano.survey().network
-  for station in offline {
-    network.stations[station].outages.push(Outage { from: none, to: none })
-  }
+  for station in offline { take_offline(edit network.stations[station]) }
 
   support(network, 150ms, under_summit(), Set.of(heard), 8000)
 }
@@ -42,38 +39,34 @@ test "stations that were offline don't count against it" {
 }
 
 // The summit is 5 km away, so its waves are due at 101 s and 101.786 s.
-fn is_summit_excused(from_ms: Int?, to_ms: Int?) -> Bool {
+fn is_summit_excused(from: Duration?, to: Duration?) -> Bool {
   var network = volcano.survey().network
-  from = from_ms.map(ms => Moment.from_ms(ms))
-  to = to_ms.map(ms => Moment.from_ms(ms))
-  network.stations[0].outages.push(Outage { from, to })
+  take_offline(edit network.stations[0], from, to)
   not counts_against(network, 150ms, under_summit(), Set.of([1, 2, 3, 4]), 0)
 }
 
 test is_summit_excused {
-  none, 100_849    => false
-  none, 100_850    => true
-  101_000, 101_000 => true
-  101_200, 101_600 => false
-  101_935, none    => true
-  101_936, none    => false
+  none, 100.849s => false
+  none, 100.85s  => true
+  101s, 101s     => true
+  101.2s, 101.6s => false
+  101.935s, none => true
+  101.936s, none => false
 }
 
 // The summit is required, and is silent during this outage.
-fn did_summit_miss(from_ms: Int?, to_ms: Int?) -> Bool {
+fn did_summit_miss(from: Duration?, to: Duration?) -> Bool {
   var network = volcano.survey().network
-  from = from_ms.map(ms => Moment.from_ms(ms))
-  to = to_ms.map(ms => Moment.from_ms(ms))
-  network.stations[0].outages.push(Outage { from, to })
+  take_offline(edit network.stations[0], from, to)
   is_missed_by_any(network, 150ms, under_summit(), Set.of([1, 2, 3, 4]), [0])
 }
 
 test did_summit_miss {
-  none, none       => false
-  none, 100_849    => true
-  none, 100_850    => false
-  101_000, 101_000 => false
-  101_200, 101_600 => true
-  101_935, none    => false
-  101_936, none    => true
+  none, none     => false
+  none, 100.849s => true
+  none, 100.85s  => false
+  101s, 101s     => false
+  101.2s, 101.6s => true
+  101.935s, none => false
+  101.936s, none => true
 }

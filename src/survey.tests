@@ -1,6 +1,8 @@
 import random
-import ./network { Outage, Station }
-import ./volcano { at_second, by_time, noise, point, random_origin, shake, with_dead_station }
+import ./network { Station }
+import ./volcano {
+  at_second, by_time, noise, point, random_origin, shake, take_offline, with_dead_station,
+}
 
 test "a station with no arrivals can't change how many a quake needs, online or not" (seed: u32) {
   var rng = random.new(seed)
@@ -21,7 +23,7 @@ test "stations that were offline for a quake don't raise its bar, however they c
   origin = random_origin(edit rng, 10.0)
   real = shake(survey.network, origin)[1..7]
   for edit station in survey.network.stations[4..] {
-    station.outages.push(Outage { from: at_second(10.0), to: at_second(16.0) })
+    take_offline(edit station, from: 10s, to: 16s)
   }
 
   chatter = noise(edit rng, rng.below(400), 25.0).filter(arrival => arrival.station >= 4)
@@ -46,9 +48,7 @@ test "a station that's buried under another takes no ground from the search" (se
 
   // It's anywhere in the list, and the station above it may be offline.
   var network = copy usual.network
-  if rng.chance(0.5) {
-    network.stations[above].outages.push(Outage { from: none, to: none })
-  }
+  if rng.chance(0.5) { take_offline(edit network.stations[above]) }
 
   network.stations.insert(rng.below(9), Station { name: "BORE", position })
   grid = Grid.around(network.stations, 2.0, 10.0, 1.0) else panic("that's below the stations")

@@ -1,11 +1,10 @@
-import ./network { Outage }
-import ./volcano
+import ./volcano { take_offline }
 
 // Returns the milliseconds of the repeat triggers, among P arrivals at a station that's offline
 // from 100 to 110 ms.
 fn repeats_among(times: [Int], dead_time: DeadTime) -> List<Int> {
   var network = volcano.survey().network
-  network.stations[0].outages.push(Outage { from: Moment.from_ms(100), to: Moment.from_ms(110) })
+  take_offline(edit network.stations[0], from: 100ms, to: 110ms)
   arrivals = times.map(ms => Arrival { time: Moment.from_ms(ms), station: 0, wave: :fast })
   mark_repeat_triggers(network, arrivals, dead_time)
     .filter(arrival => arrival.is_repeat_trigger)

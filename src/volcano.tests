@@ -32,15 +32,19 @@ pub fn survey(spacing: Spacing = 1.0, spots: [Point] = []) -> Survey {
   Survey { network, grid, tolerance: 150ms, min_arrivals: 6, max_chance: 0.001 }
 }
 
+// Gives a station an outage. Its ends are times since second 0, and one that's left out is open.
+pub fn take_offline(edit station: Station, from: Duration? = none, to: Duration? = none) {
+  station.outages.push(Outage {
+    from: from.map(since => Moment.epoch() + since),
+    to: to.map(since => Moment.epoch() + since),
+  })
+}
+
 // Adds a station that's always offline, and lays the grid again, as the command would.
 pub fn with_dead_station(usual: Survey, position: Point) -> Survey {
-  var network = copy usual.network
-  network.stations.push(Station {
-    name: "DEAD",
-    position,
-    outages: [Outage { from: none, to: none }],
-  })
-
+  var network = copy usual.network, dead = Station { name: "DEAD", position }
+  take_offline(edit dead)
+  network.stations.push(dead)
   grid = Grid.around(network.stations, 2.0, 10.0, 1.0, usual.grid.spots)
     else panic("that's below the stations")
   Survey { ..usual, network, grid }
