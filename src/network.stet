@@ -88,6 +88,20 @@ pub fn Network.due(self, origin: Origin, station: Size, wave: Wave) -> Moment {
   origin.time + seconds(@distance_to(station, origin.position) * @slowness(wave))
 }
 
+// Returns true if a station was offline at any moment when either of a quake's waves might have
+// come, which excuses its silence.
+pub fn Network.was_offline_when_due(
+  self,
+  origin: Origin,
+  station: Size,
+  tolerance: Duration,
+) -> Bool {
+  Wave.all.any(wave => {
+    due = @due(origin, station, wave)
+    @stations[station].has_outage_in(due - tolerance, due + tolerance)
+  })
+}
+
 // Returns how late an arrival is for a quake, which is negative if it's early.
 pub fn Network.residual(self, origin: Origin, arrival: Arrival) -> Duration {
   arrival.time - @due(origin, arrival.station, arrival.wave)

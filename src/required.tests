@@ -1,6 +1,7 @@
 import random
 import ./associate { associate }
 import ./network { Arrival }
+import ./support { support }
 import ./volcano { by_time, jumble, origin_at, point, shake, take_offline, with_dead_station }
 
 fn sort_out(survey: Survey, arrivals: [Arrival], required: [Size]) -> Ledger {
@@ -65,6 +66,31 @@ test "an offline required station is excused, and the others aren't" {
   expect sizes(survey, during[2..], [0, 1]) == [14]
   expect sizes(survey, during[4..], [0, 1]) == []
   expect sizes(survey, after[2..], [0, 1]) == []
+}
+
+// The summit is silent for a quake 5 km under it, whose waves are due at 101 s and 101.786 s. An
+// outage has to excuse it alike whether it's required, or would only cost the quake some support.
+fn is_summit_excused(from: Duration?, to: Duration?) -> Bool {
+  var survey = volcano.survey()
+  take_offline(edit survey.network.stations[0], from, to)
+  origin = origin_at(100.0, 0.0, 0.0, 3.0)
+  ledger = Ledger(shake(survey.network, origin), 4)
+  quake = Quake { origin, picks: List.filled_by(8, i => 2 + i) }  // These are from stations 1 to 4.
+
+  is_excused = not is_missed_by_any(survey, ledger, [0], quake)
+  expect support(survey.network, survey.tolerance, origin, Set.of([1, 2, 3, 4]), 8000)
+    == if is_excused { 8000 } else { 7000 }
+  is_excused
+}
+
+test is_summit_excused {
+  none, none     => true
+  none, 100.849s => false
+  none, 100.85s  => true
+  101s, 101s     => true
+  101.2s, 101.6s => false
+  101.935s, none => true
+  101.936s, none => false
 }
 
 test "requiring a station that's always offline changes nothing" (seed: u32) {

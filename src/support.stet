@@ -16,14 +16,6 @@ pub fn points_for(residual: Duration, tolerance: Duration) -> Int {
   arrival_points - arrival_points * residual.micros().pow(2) / tolerance.micros().pow(2)
 }
 
-// A station is excused if it was offline at any moment when either wave might have come.
-fn was_offline(network: Network, tolerance: Duration, origin: Origin, station: Size) -> Bool {
-  Wave.all.any(wave => {
-    due = network.due(origin, station, wave)
-    network.stations[station].has_outage_in(due - tolerance, due + tolerance)
-  })
-}
-
 // A small quake fades with distance, so a station should only have heard one that a station farther
 // away did.
 pub fn is_in_earshot(network: Network, origin: Origin, heard: Set<Size>, station: Size) -> Bool {
@@ -50,51 +42,7 @@ fn counts_against(
 
   not heard.has(station)
     and is_in_earshot(network, origin, heard, station)
-    and not was_offline(network, tolerance, origin, station)
-}
-
-// One of the station's outages came within the tolerance of when one of a quake's waves was due.
-pub spec fn had_outage_when_due(
-  network: Network,
-  tolerance: Duration,
-  origin: Origin,
-  station: Size,
-) -> Bool {
-  station < network.stations.size and any outage in network.stations[station].outages {
-    any wave in Wave.all {
-      (if outage.from is some(from) { from - network.due(origin, station, wave) <= tolerance })
-        and (if outage.to is some(to) { network.due(origin, station, wave) - to <= tolerance })
-    }
-  }
-}
-
-// Returns true if a required station was online and silent. Being far away doesn't excuse it.
-pub fn is_missed_by_any(
-  network: Network,
-  tolerance: Duration,
-  origin: Origin,
-  heard: Set<Size>,
-  required: [Size],
-) -> Bool {
-  require tolerance >= 0s
-  claim (not result) == every station in required {
-    heard.has(station) or had_outage_when_due(network, tolerance, origin, station)
-  }
-
-  // An outage never costs a quake: some silent station was recording whenever it could have heard.
-  claim if result {
-    any station in required {
-      not heard.has(station) and every wave: Wave, moment: Moment {
-        if (moment - network.due(origin, station, wave)).abs() <= tolerance {
-          not is_offline_at(network.stations[station], moment)
-        }
-      }
-    }
-  }
-
-  required.any(station => {
-    not heard.has(station) and not was_offline(network, tolerance, origin, station)
-  })
+    and not network.was_offline_when_due(origin, station, tolerance)
 }
 
 // Returns the support for a candidate whose arrivals earned `points`, or none if it isn't to be

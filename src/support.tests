@@ -37,36 +37,3 @@ test "stations that were offline don't count against it" {
   expect support_with([3, 4, 5, 6], [0]) == 6000
   expect support_with([3, 4, 5, 6], [0, 1, 2]) == 8000
 }
-
-// The summit is 5 km away, so its waves are due at 101 s and 101.786 s.
-fn is_summit_excused(from: Duration?, to: Duration?) -> Bool {
-  var network = volcano.survey().network
-  take_offline(edit network.stations[0], from, to)
-  not counts_against(network, 150ms, under_summit(), Set.of([1, 2, 3, 4]), 0)
-}
-
-test is_summit_excused {
-  none, 100.849s => false
-  none, 100.85s  => true
-  101s, 101s     => true
-  101.2s, 101.6s => false
-  101.935s, none => true
-  101.936s, none => false
-}
-
-// The summit is required, and is silent during this outage.
-fn did_summit_miss(from: Duration?, to: Duration?) -> Bool {
-  var network = volcano.survey().network
-  take_offline(edit network.stations[0], from, to)
-  is_missed_by_any(network, 150ms, under_summit(), Set.of([1, 2, 3, 4]), [0])
-}
-
-test did_summit_miss {
-  none, none     => false
-  none, 100.849s => true
-  none, 100.85s  => false
-  101s, 101s     => false
-  101.2s, 101.6s => true
-  101.935s, none => false
-  101.936s, none => true
-}
