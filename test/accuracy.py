@@ -2,7 +2,7 @@
 """Checks the rules, and how much of a made-up swarm the built program recovers."""
 import random
 
-from synthetic import check_rules, record, run, score, swarm
+from synthetic import check_rules, draw_arrivals, run, score, swarm, write_inputs
 
 
 def check(gap, false_per_quake, least_found, most_false):
@@ -10,7 +10,9 @@ def check(gap, false_per_quake, least_found, most_false):
     rng = random.Random(1)
     span = 200 * gap
     quakes = swarm(rng, 100, span, (0, 0, 7), (1.5, 1, 2)) + swarm(rng, 100, span, (-3, -3, 4), (-3, -3, 4))
-    truth = record(rng, quakes, 200 * false_per_quake, span, [("RIM", 0, span / 2), ("HUT", span / 4, span)])
+    outages = [("RIM", 0, span / 2), ("HUT", span / 4, span)]
+    truth = draw_arrivals(rng, quakes, 200 * false_per_quake, span, outages)
+    write_inputs(truth, outages)
     found, false, error = score(quakes, truth, *check_rules(truth, run(), run("--assignments")))
     print(f"every {gap} s, {false_per_quake} false each: {found:.1%} found, {false:.1%} false, {error:.2f} km off")
     assert found >= least_found and false <= most_false and error <= 0.25

@@ -2,7 +2,7 @@
 """Checks that requiring the sheltered summit weeds out gusts, except while it's offline."""
 import random
 
-from synthetic import STATIONS, Quake, check_rules, record, run, stamp, write
+from synthetic import STATIONS, Quake, check_rules, draw_arrivals, run, stamp, write_inputs
 
 rng = random.Random(5)
 flanks = [name for name in STATIONS if name != "PEAK"]
@@ -10,11 +10,12 @@ flanks = [name for name in STATIONS if name != "PEAK"]
 # Two hours have 100 quakes, and 20 gusts between them. The summit is down for quakes 80 to 99.
 quakes = [Quake(72 * i, (rng.gauss(0, 0.3), rng.gauss(0, 0.3), rng.gauss(5, 0.3))) for i in range(100)]
 down = 72 * 80 - 10
-truth = record(rng, quakes, 0, 7200, [("PEAK", down, 7200)])
+outages = [("PEAK", down, 7200)]
+truth = draw_arrivals(rng, quakes, 0, 7200, outages)
 for i in range(20):
     for _ in range(30):
         truth[rng.choice(flanks), rng.choice("PS"), stamp(360 * i + 36 + rng.random())] = None
-write("arrivals.csv", "station,wave,time", truth)
+write_inputs(truth, outages)
 
 
 def listed(*options):

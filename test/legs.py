@@ -3,7 +3,7 @@
 import random
 import re
 
-from synthetic import record, run, seconds_of, swarm
+from synthetic import draw_arrivals, run, seconds_of, swarm, write_inputs
 
 rng = random.Random(4)
 hour = 3600
@@ -12,7 +12,7 @@ hour = 3600
 quakes = swarm(rng, 16300, 23 * hour, (0, 0, 5), (0, 0, 5))
 quakes += [q._replace(time=q.time + 23 * hour) for q in swarm(rng, 700, hour, (0, 0, 5), (0, 0, 0))]
 quakes += swarm(rng, 60, 24 * hour, (-5, -5, 12), (-5, -5, 12))
-record(rng, quakes, 0, 24 * hour)
+write_inputs(draw_arrivals(rng, quakes, 0, 24 * hour))
 
 # A small, coarse grid keeps the search short.
 options = ["--spacing", "2", "--margin", "1", "--max-depth", "14"]

@@ -2,11 +2,11 @@
 """Checks that steady noise gives at most twice as many quakes as --max-chance allows."""
 import random
 
-from synthetic import record, run
+from synthetic import draw_arrivals, run, write_inputs
 
 
 def check(count, span, options, chances):
-    record(random.Random(1), [], count, span)
+    write_inputs(draw_arrivals(random.Random(1), [], count, span))
     for chance in chances:
         listed = len(run("--quakes", "--max-chance", str(chance), *options.split()).splitlines()) - 1
         print(f"{count} in {span} s [{options}] at {chance}: {listed} quakes")

@@ -2,7 +2,7 @@
 """Checks that an offline station costs a swarm no quakes, by being listed or by being down."""
 import random
 
-from synthetic import check_rules, record, run, score, swarm
+from synthetic import check_rules, draw_arrivals, run, score, swarm, write_inputs
 
 
 def found(quakes, truth):
@@ -15,7 +15,8 @@ def check_dead_station(row, gap, start, end):
     """Compares a swarm's catalog before and after a station that never works is listed."""
     rng = random.Random(1)
     quakes = swarm(rng, 150, 150 * gap, start, end)
-    truth = record(rng, quakes, 450, 150 * gap)
+    truth = draw_arrivals(rng, quakes, 450, 150 * gap)
+    write_inputs(truth)
     share, error = found(quakes, truth)
     with open("stations.csv", "a") as stations, open("outages.csv", "a") as outages:
         stations.write(f"DEAD,{row}\n")
@@ -28,7 +29,10 @@ def check_summit_down():
     """The quakes are above every other station, and the summit's is down for most of the time."""
     rng = random.Random(1)
     quakes = swarm(rng, 150, 1500, (0, 0, -1.85), (0, 0, -1.85), scatter=0.08)
-    share, error = found(quakes, record(rng, quakes, 450, 1500, [("PEAK", 100, 1500)]))
+    outages = [("PEAK", 100, 1500)]
+    truth = draw_arrivals(rng, quakes, 450, 1500, outages)
+    write_inputs(truth, outages)
+    share, error = found(quakes, truth)
     assert share >= 0.99 and error <= 0.3
 
 

@@ -5,7 +5,7 @@ import math
 import random
 from collections import defaultdict
 
-from synthetic import STATIONS, Quake, due, record, run, seconds_of, stamp, write
+from synthetic import Quake, exact_arrivals, nearest_first, run, seconds_of, stamp, write_inputs
 
 rng = random.Random(1)
 APART = 100  # The seconds from one scene to the next.
@@ -13,10 +13,6 @@ APART = 100  # The seconds from one scene to the next.
 
 def quake_in(scene):
     return Quake(APART * scene + 20, (rng.uniform(-3, 3), rng.uniform(-3, 3), rng.uniform(2, 8)))
-
-
-def nearest_first(quake):
-    return sorted(STATIONS, key=lambda name: due(quake, name, "P"))
 
 
 def pair(scene):
@@ -37,11 +33,8 @@ def check(make, count, most_misplaced, most_short):
     """Each quake is heard exactly by its four nearest stations. A scene is misplaced if it has an
     unmarked quake over 2 km from every real one, and short if it has too few quakes."""
     scenes = [make(scene) for scene in range(count)]
-    record(rng, [], 0, 0)
-    write("arrivals.csv", "station,wave,time", [row for _, strays in scenes for row in strays] + [
-        (name, wave, stamp(due(quake, name, wave)))
-        for quakes, _ in scenes for quake in quakes for name in nearest_first(quake)[:4] for wave in "PS"
-    ])
+    write_inputs([row for _, strays in scenes for row in strays]
+                 + exact_arrivals([quake for quakes, _ in scenes for quake in quakes], 4))
     listed = defaultdict(list)
     for row in csv.DictReader(run("--quakes").splitlines()):
         listed[seconds_of(row["time"]) // APART].append(row)

@@ -3,23 +3,23 @@ import csv
 import io
 import math
 import os
-import random
 import subprocess
 from collections import Counter, defaultdict, namedtuple
 from datetime import datetime, timedelta, timezone
+from types import MappingProxyType
 
 SPEEDS = {"P": 5.0, "S": 2.8}
 START = datetime(2027, 1, 8, tzinfo=timezone.utc)
 
-# Kilometers east, north and below sea level.
-STATIONS = {
+# Kilometers east, north and below sea level. A script with another network passes its own `stations`.
+STATIONS = MappingProxyType({
     "PEAK": (0.0, 0.0, -2.1), "RIM": (1.8, 1.1, -1.7), "LAVA": (-1.4, 3.2, -1.2),
     "HUT": (-3.1, -2.0, -1.0), "ASH": (2.4, -4.2, -0.8), "FARM": (6.1, 2.9, -0.4),
     "LAKE": (-6.5, 2.2, -0.3), "BAY": (-1.0, -7.4, -0.1), "MILL": (2.0, 7.7, -0.2),
     "CAPE": (8.2, -3.5, 0.0),
-}
+})
 
-# Times are in seconds after START. An outage is (station, from, to).
+# Times are in seconds after START. An arrival is (station, wave, stamp), and an outage (station, from, to).
 Quake = namedtuple("Quake", "time position")
 Printed = namedtuple("Printed", "time position stations arrivals")
 
@@ -33,8 +33,12 @@ def seconds_of(text):
     return (datetime.fromisoformat(text.replace("Z", "+00:00")) - START).total_seconds()
 
 
-def due(quake, station, wave):
-    return quake.time + math.dist(quake.position, STATIONS[station]) / SPEEDS[wave]
+def due(quake, station, wave, stations=STATIONS):
+    return quake.time + math.dist(quake.position, stations[station]) / SPEEDS[wave]
+
+
+def nearest_first(quake, stations=STATIONS):
+    return sorted(stations, key=lambda name: due(quake, name, "P", stations))
 
 
 def swarm(rng, count, span, start, end, scatter=0.3):
@@ -46,28 +50,37 @@ def swarm(rng, count, span, start, end, scatter=0.3):
     ]
 
 
-def record(rng, quakes, false_count, span, outages=(), fading=False):
-    """Writes the input files, and returns each arrival's true quake, or None for a false one.
+def exact_arrivals(quakes, station_count):
+    """Returns both waves of each quake, exactly on time, at its nearest stations."""
+    return [
+        (station, wave, stamp(due(quake, station, wave)))
+        for quake in quakes for station in nearest_first(quake)[:station_count] for wave in "PS"
+    ]
+
+
+def draw_arrivals(rng, quakes, false_count, span, outages=(), fading=False, stations=STATIONS):
+    """Returns arrivals in order of time, each with its true quake, or None for a false one.
     A quake that fades reaches only the nearest 5 to 7 stations, and they miss nothing."""
     truth = {}
     for index, quake in enumerate(quakes):
-        reached = list(STATIONS)
-        if fading:
-            reached = sorted(reached, key=lambda name: due(quake, name, "P"))[:rng.randint(5, 7)]
+        reached = nearest_first(quake, stations)[:rng.randint(5, 7)] if fading else stations
         for station in reached:
             for wave, chance, error in (("P", 0.9, 0.02), ("S", 0.75, 0.04)):
-                time = rng.gauss(due(quake, station, wave), error)
+                time = rng.gauss(due(quake, station, wave, stations), error)
                 is_offline = any(name == station and a <= time <= b for name, a, b in outages)
                 if (fading or rng.random() < chance) and not is_offline:
                     truth[station, wave, stamp(time)] = index
     for _ in range(false_count):
-        truth[rng.choice(list(STATIONS)), rng.choice("PS"), stamp(rng.random() * span)] = None
+        truth[rng.choice(list(stations)), rng.choice("PS"), stamp(rng.random() * span)] = None
+    return {row: truth[row] for row in sorted(truth, key=lambda row: row[2])}
 
+
+def write_inputs(arrivals, outages=(), stations=STATIONS):
+    """Writes the three files that `run` gives to the program."""
     write("stations.csv", "station,east_km,north_km,elevation_km",
-          [(name, x, y, 0.0 - z) for name, (x, y, z) in STATIONS.items()])
-    write("arrivals.csv", "station,wave,time", sorted(truth, key=lambda row: row[2]))
+          [(name, x, y, 0.0 - z) for name, (x, y, z) in stations.items()])
+    write("arrivals.csv", "station,wave,time", arrivals)
     write("outages.csv", "station,from,to", [(name, stamp(a), stamp(b)) for name, a, b in outages])
-    return truth
 
 
 def write(name, header, rows):
@@ -82,7 +95,7 @@ def run(*options):
     return subprocess.run(command, check=True, stdout=subprocess.PIPE, text=True).stdout
 
 
-def check_rules(truth, catalog, assignments):
+def check_rules(truth, catalog, assignments, stations=STATIONS):
     """Checks the output against the rules. Returns the printed quakes and their arrivals."""
     printed = {}
     for words in map(str.split, catalog.splitlines()):
@@ -104,7 +117,7 @@ def check_rules(truth, catalog, assignments):
         assert len({pick[0] for pick in picks[number]}) == quake.stations >= 4
         for station, wave, time in picks[number]:
             # Rounding the printed origin can add up to 5 ms to the tolerance.
-            assert abs(seconds_of(time) - due(quake, station, wave)) <= 0.155, (number, station)
+            assert abs(seconds_of(time) - due(quake, station, wave, stations)) <= 0.155, (number, station)
     return printed, picks
 
 

@@ -4,17 +4,19 @@ import math
 import random
 import re
 
-from synthetic import STATIONS, check_rules, record, run, score, swarm, write
+from synthetic import STATIONS, check_rules, draw_arrivals, run, score, swarm, write, write_inputs
 
-del STATIONS["PEAK"], STATIONS["RIM"]
+stations = {name: position for name, position in STATIONS.items() if name not in ("PEAK", "RIM")}
 write("terrain.csv", "east_km,north_km,elevation_km",
       [(x, y, max(4 - 0.8 * math.hypot(x, y), 0)) for x in range(-11, 12) for y in range(-11, 12)])
 
 rng = random.Random(1)
 quakes = swarm(rng, 500, 5000, (0, 0, -2.2), (0, 0, -3.2), scatter=0.1)
-truth = record(rng, quakes, 1500, 5000, [("HUT", 1000, 2000)])
+outages = [("HUT", 1000, 2000)]
+truth = draw_arrivals(rng, quakes, 1500, 5000, outages, stations=stations)
+write_inputs(truth, outages, stations)
 catalog = run("--terrain", "terrain.csv")
-found, false, error = score(quakes, truth, *check_rules(truth, catalog, run("--terrain", "terrain.csv", "--assignments")))
+found, false, error = score(quakes, truth, *check_rules(truth, catalog, run("--terrain", "terrain.csv", "--assignments"), stations))
 rise = float(re.search(r"depth +(\S+) ± \S+ km upward", catalog.split("\n\n")[1])[1])
 print(f"{found:.1%} found, {false:.1%} false, {error:.2f} km off, rising {rise} km")
 
