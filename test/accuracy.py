@@ -2,7 +2,7 @@
 """Checks the rules, and how much of a made-up swarm the built program recovers."""
 import random
 
-from synthetic import check_rules, draw_arrivals, run, score, swarm, write_inputs
+from synthetic import draw_arrivals, run_and_score, swarm, write_inputs
 
 
 def check(gap, false_per_quake, least_found, most_false):
@@ -13,9 +13,9 @@ def check(gap, false_per_quake, least_found, most_false):
     outages = [("RIM", 0, span / 2), ("HUT", span / 4, span)]
     truth = draw_arrivals(rng, quakes, 200 * false_per_quake, span, outages)
     write_inputs(truth, outages)
-    found, false, error = score(quakes, truth, *check_rules(truth, run(), run("--assignments")))
-    print(f"every {gap} s, {false_per_quake} false each: {found:.1%} found, {false:.1%} false, {error:.2f} km off")
-    assert found >= least_found and false <= most_false and error <= 0.25
+    print(f"a quake every {gap} s, with {false_per_quake} false arrivals each")
+    score = run_and_score(quakes, truth)
+    assert score.found >= least_found and score.false <= most_false and score.error <= 0.25
 
 
 check(gap=20, false_per_quake=3, least_found=0.99, most_false=0.01)

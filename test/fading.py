@@ -3,7 +3,7 @@
 import math
 import random
 
-from synthetic import STATIONS, check_rules, draw_arrivals, run, score, swarm, write_inputs
+from synthetic import STATIONS, draw_arrivals, run_and_score, swarm, write_inputs
 
 stations = dict(STATIONS)
 for i in range(10):
@@ -14,6 +14,5 @@ rng = random.Random(1)
 quakes = swarm(rng, 200, 1000, (0, 0, 3), (0.5, 0.5, 1))
 truth = draw_arrivals(rng, quakes, 600, 1000, fading=True, stations=stations)
 write_inputs(truth, stations=stations)
-found, false, error = score(quakes, truth, *check_rules(truth, run(), run("--assignments"), stations))
-print(f"{found:.1%} found, {false:.1%} false, {error:.2f} km off")
-assert found >= 0.98 and false <= 0.01 and error <= 0.25
+score = run_and_score(quakes, truth, stations=stations)
+assert score.found >= 0.98 and score.false <= 0.01 and score.error <= 0.25

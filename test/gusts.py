@@ -2,7 +2,7 @@
 """Checks that requiring the sheltered summit weeds out gusts, except while it's offline."""
 import random
 
-from synthetic import STATIONS, Quake, check_rules, draw_arrivals, run, stamp, write_inputs
+from synthetic import STATIONS, Quake, draw_arrivals, run_and_check, stamp, write_inputs
 
 rng = random.Random(5)
 flanks = [name for name in STATIONS if name != "PEAK"]
@@ -20,7 +20,7 @@ write_inputs(truth, outages)
 
 def listed(*options):
     """Returns the real quakes that are listed, and the times of the false ones."""
-    printed, picks = check_rules(truth, run(*options), run("--assignments", *options))
+    _, printed, picks = run_and_check(truth, *options)
     sources = {number: {truth[pick] for pick in picks[number]} for number in printed}
     assert all(len(source) == 1 for source in sources.values())
     real = sorted(index for (index,) in sources.values() if index is not None)

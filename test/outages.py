@@ -2,13 +2,7 @@
 """Checks that an offline station costs a swarm no quakes, by being listed or by being down."""
 import random
 
-from synthetic import check_rules, draw_arrivals, run, score, swarm, write_inputs
-
-
-def found(quakes, truth):
-    share, _, error = score(quakes, truth, *check_rules(truth, run(), run("--assignments")))
-    print(f"{share:.1%} found, {error:.2f} km off")
-    return share, error
+from synthetic import draw_arrivals, run_and_score, swarm, write_inputs
 
 
 def check_dead_station(row, gap, start, end):
@@ -17,12 +11,12 @@ def check_dead_station(row, gap, start, end):
     quakes = swarm(rng, 150, 150 * gap, start, end)
     truth = draw_arrivals(rng, quakes, 450, 150 * gap)
     write_inputs(truth)
-    share, error = found(quakes, truth)
+    without = run_and_score(quakes, truth)
     with open("stations.csv", "a") as stations, open("outages.csv", "a") as outages:
         stations.write(f"DEAD,{row}\n")
         outages.write("DEAD,,\n")
-    share_with_dead, error_with_dead = found(quakes, truth)
-    assert share_with_dead >= share >= 0.9 and error_with_dead <= error + 0.01
+    with_dead = run_and_score(quakes, truth)
+    assert with_dead.found >= without.found >= 0.9 and with_dead.error <= without.error + 0.01
 
 
 def check_summit_down():
@@ -32,8 +26,8 @@ def check_summit_down():
     outages = [("PEAK", 100, 1500)]
     truth = draw_arrivals(rng, quakes, 450, 1500, outages)
     write_inputs(truth, outages)
-    share, error = found(quakes, truth)
-    assert share >= 0.99 and error <= 0.3
+    score = run_and_score(quakes, truth)
+    assert score.found >= 0.99 and score.error <= 0.3
 
 
 check_dead_station("0.5,0.5,-1.5", gap=4, start=(0.5, 0.5, -0.9), end=(0.5, 0.5, -0.9))

@@ -22,6 +22,7 @@ STATIONS = MappingProxyType({
 # Times are in seconds after START. An arrival is (station, wave, stamp), and an outage (station, from, to).
 Quake = namedtuple("Quake", "time position")
 Printed = namedtuple("Printed", "time position stations arrivals")
+Score = namedtuple("Score", "found false error catalog")
 
 
 def stamp(seconds):
@@ -95,8 +96,10 @@ def run(*options):
     return subprocess.run(command, check=True, stdout=subprocess.PIPE, text=True).stdout
 
 
-def check_rules(truth, catalog, assignments, stations=STATIONS):
-    """Checks the output against the rules. Returns the printed quakes and their arrivals."""
+def run_and_check(truth, *options, stations=STATIONS):
+    """Runs the program and checks its output against the rules. Returns the catalog, the printed
+    quakes and their arrivals."""
+    catalog, assignments = run(*options), run("--assignments", *options)
     printed = {}
     for words in map(str.split, catalog.splitlines()):
         if len(words) >= 8 and words[1].endswith("Z"):
@@ -118,17 +121,20 @@ def check_rules(truth, catalog, assignments, stations=STATIONS):
         for station, wave, time in picks[number]:
             # Rounding the printed origin can add up to 5 ms to the tolerance.
             assert abs(seconds_of(time) - due(quake, station, wave, stations)) <= 0.155, (number, station)
-    return printed, picks
+    return catalog, printed, picks
 
 
-def score(quakes, truth, printed, picks):
-    """Returns the share of the real quakes that were found, the share of the printed ones that
-    aren't real, and the median error in km. A printed quake is a real one if most of its arrivals
-    are that one's, and no other printed quake is."""
+def run_and_score(quakes, truth, *options, stations=STATIONS):
+    """Runs and checks the program. Prints and returns the share of the real quakes that were found,
+    the share of the printed ones that aren't real, and the median error in km. A printed quake is a
+    real one if most of its arrivals are that one's, and no other printed quake is."""
+    catalog, printed, picks = run_and_check(truth, *options, stations=stations)
     errors = {}
     for number, quake in printed.items():
         index, count = Counter(truth[pick] for pick in picks[number]).most_common(1)[0]
         if index is not None and 2 * count > len(picks[number]):
             errors.setdefault(index, math.dist(quake.position, quakes[index].position))
     median = sorted(errors.values())[len(errors) // 2]
-    return len(errors) / len(quakes), 1 - len(errors) / len(printed), median
+    score = Score(len(errors) / len(quakes), 1 - len(errors) / len(printed), median, catalog)
+    print(f"{len(truth)} arrivals: {score.found:.1%} found, {score.false:.1%} false, {score.error:.2f} km off")
+    return score
