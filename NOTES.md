@@ -37,7 +37,6 @@
   listed by `--assignments`. The catalog's first line counts each of the two kinds, unless there are none.
 
 ### Accepting a quake
-- By default a quake needs 4 stations and 6 arrivals, each within 150 ms of when it's due.
 - A quake needs more arrivals where the stray rate is high, so that strays would do as well for only about
   one starting arrival in 1,000 (`--max-chance`). The stray rate of a wave at a station counts the usable
   arrivals that no quake has yet, including the candidate's own, so no chance is ever 0. It's averaged
@@ -64,8 +63,7 @@
   quake's own. A removed quake's arrivals count toward a crowded minute, so `--require` can add that caution.
 
 ### The ground
-- The ground is uniform, so waves go in straight lines. Depths are below sea level, so a quake inside
-  the cone has a negative depth.
+- Waves go in straight lines. A quake inside the cone, above sea level, has a negative depth.
 - The surface is as high as the nearest station. One that's offline or buried can only raise it. A
   station is taken to be buried if it's farther below another, or a spot height, than it's away on the map.
 - The ground is at least as high as a spot height, and is searched up to there, wherever no other spot
@@ -77,8 +75,6 @@
 - A quake is marked `in line` if the stations that gave it arrivals are all at one spot, or all within
   a twentieth of the farthest pair's distance of the line on the map through that pair. If pairs tie,
   it's marked if any of them would do.
-- A swarm is a chain of at least 3 quakes, each within 2 km and an hour of another. Options change all
-  three. Two clusters that come that close are one swarm.
 - A swarm's caution about offline stations counts those that gave any of its quakes an arrival, and were
   offline at the origin times of some of its quakes but not all. So an outage that holds no origin time isn't
   counted, even if it cost a quake an arrival.

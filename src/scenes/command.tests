@@ -25,7 +25,7 @@ test "the catalog of one quake" {
     == CommandResult { stdout: expected }
 }
 
-test "the defaults are those in NOTES.md" {
+test "the defaults are those in README.md" {
   defaults = [
     ("--tolerance", "150ms"),
     ("--dead-time", "20ms"),
